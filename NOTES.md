@@ -1,0 +1,13 @@
+# Notes
+
+## Open questions
+- **Whose memory does the tuner limit?** We took it to be the decoder's, since that's what runs on the device: its state and its window. The call stack, the allocator's bookkeeping and the caller's buffers aren't counted.
+- **Does the encoder have to run on the device too?** The spec asks only the decoder to be small and to pause, so the encoder and the tuner take all of their data at once, and use memory freely.
+
+## Rules that must always hold
+1. I get back exactly the bytes that I encoded.
+2. The decoded bytes are the same however I divide the input and the output, even one byte at a time.
+3. The decoder never allocates after setup.
+4. No stream, however damaged, crashes or hangs the decoder, and one that's cut short never passes as whole.
+5. The tuner picks the smallest result among the tried settings that fit my limit.
+6. The memory that the tuner reports is exactly what the decoder takes.

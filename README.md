@@ -1,0 +1,2 @@
+# tinywindow
+A sliding-window codec for small devices. SPEC.md describes it.
