@@ -1,0 +1,61 @@
+// The stream's format, and the two settings that shape it.
+//
+// A stream is a row of fields, packed lowest bit first. It has a header, any number of literals and
+// matches, and an end marker:
+//
+//   header   window_bits (4 bits), length_bits (4 bits)
+//   literal  0, a byte (8 bits)
+//   match    1, length - min_length + 1 (length_bits), distance - 1 (window_bits)
+//   end      1, 0 (length_bits), and zeros up to a whole byte
+//
+// A match repeats `length` bytes, starting `distance` bytes back. It may be longer than its
+// distance, and then repeats its own output. There's no checksum.
+
+pub const header_bits = 8
+pub const literal_bits = 9
+
+// The most that max_length() can be, for any settings.
+pub const longest_match = 257
+
+pub type WindowBits = u8 where 4 <= it <= 15
+pub type LengthBits = u8 where 1 <= it <= 8
+
+// The widths of a match's two fields. Wider ones reach farther and repeat more, but make every
+// match cost more. Only window_bits affects the decoder's memory.
+pub data Settings { window_bits: WindowBits = 8, length_bits: LengthBits = 4 }
+
+// The bytes in the decoder's window, which is also the farthest that a match can reach.
+pub fn Settings.window_size(self) -> Size { 1 << Int(@window_bits) }
+
+// The shortest match, which is the shortest that takes fewer bits than its bytes would as literals.
+pub fn Settings.min_length(self) -> Size {
+  claim (result - 1) * literal_bits <= match_bits(self) < result * literal_bits
+
+  match_bits(self) / literal_bits + 1
+}
+
+// The longest match. A longer repeat takes several.
+pub fn Settings.max_length(self) -> Size {
+  claim @min_length() <= result <= longest_match
+
+  @min_length() + (1 << Int(@length_bits)) - 2
+}
+
+pub fn match_bits(settings: Settings) -> Size { end_bits(settings) + Int(settings.window_bits) }
+
+pub fn end_bits(settings: Settings) -> Size { 1 + Int(settings.length_bits) }
+
+pub fn to_header(settings: Settings) -> u8 {
+  claim from_header(result) == settings
+
+  settings.window_bits + 16 * settings.length_bits
+}
+
+pub fn from_header(header: u8) -> Settings? {
+  window_bits = try WindowBits.of(header % 16)
+  length_bits = try LengthBits.of(header / 16)
+  Settings { window_bits, length_bits }
+}
+
+// Ordered by length_bits, and then by window_bits.
+pub const all_settings: List<Settings> = List.filled_by(256, n => u8(n)).filter_map(from_header)

@@ -1,0 +1,24 @@
+fn limits(window_bits: WindowBits, length_bits: LengthBits) -> (Int, Int, Int) {
+  settings = Settings { window_bits, length_bits }
+  (settings.window_size(), settings.min_length(), settings.max_length())
+}
+
+test limits {
+  4, 1  => (16, 1, 1)
+  4, 3  => (16, 1, 7)
+  4, 4  => (16, 2, 16)
+  8, 4  => (256, 2, 16)
+  8, 8  => (256, 2, 256)
+  9, 8  => (512, 3, 257)
+  15, 8 => (32_768, 3, 257)
+}
+
+test "a header holds the two widths" {
+  expect to_header(Settings { window_bits: 8, length_bits: 4 }) == 0x48
+  expect from_header(each(0x00, 0x08, 0x43, 0x98, 0xff)) is none
+}
+
+test "every pair of widths is listed once" {
+  settings = Settings { window_bits: u8(each(4..16)), length_bits: u8(each(1..9)) }
+  expect all_settings.count(listed => listed == settings) == 1
+}
