@@ -1,0 +1,23 @@
+// Data for the other tests. Generated lists are too short to fill a window, and seldom repeat.
+
+import random
+
+// Returns noise, runs and repeats. Many of the repeats are near the edge of some window.
+pub fn repetitive(seed: Int, size: Size) -> List<u8> {
+  var rng = random.new(seed), data = List<u8>()
+  alphabet = [2, 5, 256][rng.below(3)]
+  while data.size < size {
+    for _ in 0..=rng.below(12) { data.push(u8(rng.below(alphabet))) }
+    for _ in 0..rng.below(4) {
+      reach = 1 << rng.below(16)
+      distance = if rng.chance(0.5) { reach + rng.below(2) } else { 1 + rng.below(reach) }
+      if distance > data.size { continue }
+      for _ in 0..rng.below(if rng.chance(0.1) { 400 } else { 24 }) {
+        data.push(data[data.size - distance])
+      }
+    }
+  }
+
+  data.truncate(size)
+  data
+}
