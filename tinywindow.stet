@@ -3,6 +3,7 @@
 
 pub module
 
+import ./src/encoder
 import ./src/format
 
 pub type Settings = format.Settings
@@ -11,3 +12,11 @@ pub type LengthBits = format.LengthBits
 
 // Every pair of widths that the format allows.
 pub const all_settings: List<Settings> = format.all_settings
+
+// Compresses data into the shortest stream that these settings allow.
+pub fn encode(data: [u8], settings: Settings = Settings {}) -> List<u8> {
+  // Even data with no repeats grows by only a bit for each byte, the header and the end marker.
+  tested claim result.size <= data.size + data.size / 8 + 3
+
+  encoder.encode(data, settings)
+}

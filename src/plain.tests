@@ -11,3 +11,79 @@ pub fn longest_match(data: [u8], at: Int, window_size: Int, max_length: Int) -> 
 
   longest
 }
+
+// The size of the shortest stream, found by trying every length of match at every position.
+pub fn shortest_stream(data: [u8], window_bits: Int, length_bits: Int) -> Int {
+  min_length = shortest_match(window_bits, length_bits)
+  max_length = min_length + (1 << length_bits) - 2
+  var bits = List.filled(data.size + 1, 0)
+  for at in reverse 0..data.size {
+    bits[at] = 9 + bits[at + 1]
+    for length in min_length..=longest_match(data, at, 1 << window_bits, max_length) {
+      bits[at] = min(bits[at], 1 + length_bits + window_bits + bits[at + length])
+    }
+  }
+
+  (8 + bits[0] + 1 + length_bits + 7) / 8
+}
+
+fn shortest_match(window_bits: Int, length_bits: Int) -> Int {
+  var length = 1
+  while 9 * length <= 1 + length_bits + window_bits { length += 1 }
+  length
+}
+
+pub type Ending = finished | truncated | wrong_header | bad_distance | bad_padding
+
+// What was decoded, why it stopped, and how many bytes of the stream had been read by then.
+pub data Outcome { bytes: List<u8>, ending: Ending, consumed: Int }
+
+data BitReader { stream: [u8], at: Int = 0 }
+
+fn BitReader.field(edit self, bits: Int) -> Int? {
+  var value = 0
+  for place in 0..bits {
+    byte = try @stream.get(@at / 8)
+    value += Int((byte >> (@at % 8)) & 1) << place
+    @at += 1
+  }
+
+  value
+}
+
+// Reads one bit at a time, and keeps all of its output in place of a window.
+pub fn decode(stream: [u8], window_bits: Int, length_bits: Int) -> Outcome {
+  var reader = BitReader { stream }, bytes = List<u8>()
+  ending = read_tokens(edit reader, edit bytes, window_bits, length_bits) else :truncated
+  Outcome { bytes, ending, consumed: reader.at.ceil_div(8) }
+}
+
+fn read_tokens(
+  edit reader: BitReader,
+  edit bytes: List<u8>,
+  window_bits: Int,
+  length_bits: Int,
+) -> Ending? {
+  if (try reader.field(4), try reader.field(4)) != (window_bits, length_bits) {
+    return :wrong_header
+  }
+
+  loop {
+    if try reader.field(1) == 0 {
+      bytes.push(u8(try reader.field(8)))
+      continue
+    }
+
+    length_code = try reader.field(length_bits)
+    if length_code == 0 {
+      padding = try reader.field(reader.at.round_up(8) - reader.at)
+      return if padding == 0 { :finished } else { :bad_padding }
+    }
+
+    distance = 1 + try reader.field(window_bits)
+    if distance > bytes.size { return :bad_distance }
+    for _ in 0..shortest_match(window_bits, length_bits) + length_code - 1 {
+      bytes.push(bytes[bytes.size - distance])
+    }
+  }
+}

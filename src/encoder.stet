@@ -1,0 +1,81 @@
+// Chooses between literals and matches, and writes them out.
+
+import ./format { Settings, header_bits, literal_bits }
+import ./matches { Match }
+
+// A power of two that exceeds format.longest_match, which is as far ahead as a plan has to look.
+const cost_ring_size = 512
+
+// For each position, whether the cheapest way to encode the rest starts with its longest match.
+data Plan { uses_match: List<Bool>, stream_size: Size }
+
+// Returns a stream that's as short as any that these settings allow.
+pub fn encode(data: [u8], settings: Settings) -> List<u8> {
+  found = matches.find_longest(data, settings.window_size())
+  plan = cheapest_plan(found, settings)
+  var writer = BitWriter {}
+  writer.stream.reserve(plan.stream_size)
+  writer.write(format.to_header(settings), header_bits)
+
+  var at = 0
+  while at < data.size {
+    if plan.uses_match[at] {
+      length = min(Int(found[at].length), settings.max_length())
+      writer.write(match_token(length, found[at].distance, settings), format.match_bits(settings))
+      at += length
+    } else {
+      writer.write(u64(data[at]) << 1, literal_bits)
+      at += 1
+    }
+  }
+
+  writer.write(1, format.end_bits(settings))
+  writer.finish()
+}
+
+// Works back from the end. Every match costs the same, and min_length is chosen so that encoding
+// fewer bytes never costs more. So a match is never worth cutting short, and each position has only
+// two choices.
+fn cheapest_plan(found: [Match], settings: Settings) -> Plan {
+  (min_length, max_length) = (settings.min_length(), settings.max_length())
+  match_bits = format.match_bits(settings)
+  var uses_match = List.filled(found.size, false)
+
+  // The bits that it takes to encode everything from a position on.
+  var costs = [0; cost_ring_size], cost = 0
+  for at, longest in reverse found {
+    length = min(Int(longest.length), max_length)
+    by_match = match_bits + costs[(at + length) % cost_ring_size]
+    by_literal = literal_bits + cost
+    is_match_better = (length >= min_length) & (by_match <= by_literal)
+    cost = if is_match_better { by_match } else { by_literal }
+    costs[at % cost_ring_size] = cost
+    uses_match[at] = is_match_better
+  }
+
+  Plan { uses_match, stream_size: (header_bits + cost + format.end_bits(settings)).ceil_div(8) }
+}
+
+fn match_token(length: Size, distance: Size, settings: Settings) -> u64 {
+  length_code = u64(length - settings.min_length() + 1)
+  1 | (length_code << 1) | (u64(distance - 1) << (1 + settings.length_bits))
+}
+
+data BitWriter { stream: List<u8> = [], pending: u64 = 0, pending_bits: Size = 0 }
+
+inline fn BitWriter.write(edit self, token: u64, bits: Size) {
+  require bits <= 32
+
+  @pending |= token << @pending_bits
+  @pending_bits += bits
+  if @pending_bits >= 32 {
+    @stream.put_le32(u32.wrap(@pending))
+    @pending >>= 32
+    @pending_bits -= 32
+  }
+}
+
+fn BitWriter.finish(take self) -> List<u8> {
+  for shift in 0..@pending_bits by 8 { @stream.push(u8.wrap(@pending >> shift)) }
+  @stream
+}

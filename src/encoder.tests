@@ -1,0 +1,39 @@
+import ./plain
+import ./samples
+
+test "the format, worked by hand" {
+  // Read from the right: the header, the literal 'a', a match of 5 at distance 1, and the end.
+  bits: u64 = 0b0000_1_00000000_0100_1_01100001_0_0100_1000
+  expect encode("aaaaaa", Settings {}) == bits.le_bytes()[..5]
+  expect encode("", Settings {}) == [0x48, 0b0000_1]
+}
+
+fn check_encoding(data: [u8], settings: Settings) {
+  stream = encode(data, settings)
+  expect plain.decode(stream, settings.window_bits, settings.length_bits)
+    == plain.Outcome { bytes: data, ending: :finished, consumed: stream.size }
+  expect stream.size == plain.shortest_stream(data, settings.window_bits, settings.length_bits)
+}
+
+test "any bytes get the shortest stream that holds them" (data: List<u8>, settings: Settings) {
+  check_encoding(data, settings)
+}
+
+test "so does repetitive data, at every setting" {
+  for seed, settings in format.all_settings {
+    check_encoding(samples.repetitive(seed, 700), settings)
+  }
+}
+
+test "so do runs that end near the longest match" {
+  for settings in format.all_settings {
+    for extra in 0..=4 {
+      check_encoding(List.filled(settings.max_length() + extra, u8(7)), settings)
+    }
+  }
+}
+
+test "a literal is written where the first match would spoil a better one" {
+  // The ending could be "ab" and "cdef", but "a" and "bcdef" is four bits shorter.
+  expect not cheapest_plan(matches.find_longest("ab.bcdef;abcdef", 256), Settings {}).uses_match[9]
+}
