@@ -3,12 +3,19 @@
 
 pub module
 
+import ./src/decoder
 import ./src/encoder
 import ./src/format
 
 pub type Settings = format.Settings
 pub type WindowBits = format.WindowBits
 pub type LengthBits = format.LengthBits
+
+pub type Decoder = decoder.Decoder
+pub type Progress = decoder.Progress
+pub type Status = decoder.Status
+pub type Damaged = decoder.Damaged
+pub type Damage = decoder.Damage
 
 // Every pair of widths that the format allows.
 pub const all_settings: List<Settings> = format.all_settings

@@ -1,0 +1,199 @@
+// The decoder, which can pause at any input or output byte.
+//
+// A call writes straight to its output, and matches copy from there when they can. The circular
+// window holds only what earlier calls wrote, and is brought up to date as each call ends.
+
+import ./format { Settings, header_bits, literal_bits }
+
+// Why a call stopped.
+pub type Status =
+  | needs_input   // All of the input was consumed. If there's no more, the stream was cut short.
+  | needs_output  // The output is full, and another byte is ready.
+  | finished      // The stream has ended. Any input after its end wasn't consumed.
+
+// A call read input[..consumed], and decoded output[..produced].
+pub data Progress { status: Status, consumed: Size, produced: Size }
+
+pub type Damage = wrong_header | bad_distance | bad_padding
+
+// The counts are as in Progress, so the bytes that came before the damage aren't lost.
+pub data Damaged { damage: Damage, consumed: Size, produced: Size }
+
+pub Damage is Shown {
+  fn text(self) -> Text {
+    match self {
+      :wrong_header => "the stream's first byte doesn't give the expected settings"
+      :bad_distance => "a match reaches back before the start of the data"
+      :bad_padding => "the bits after the end marker aren't zero"
+    }
+  }
+}
+
+pub Damaged is Shown {
+  fn text(self) -> Text { "{@damage}" }
+}
+
+// The fields are in order of size, so that there's no padding between them.
+pub type Decoder {
+  window: List<u8>,
+  pending: u32 = 0,      // Input that's been consumed but not yet decoded, lowest bit first.
+  window_next: u16 = 0,  // Where the window's next byte goes.
+  window_filled: u16 = 0,
+  match_distance: Distance = 1,
+  match_left: u16 = 0,  // The bytes of the current match that haven't been written yet.
+  pending_bits: u8 = 0,
+  is_past_header: Bool = false,
+  settings: Settings,
+}
+  where window_next < window.size <= 1 << 15
+    and window_filled <= window.size
+    and match_distance <= window.size
+
+type Distance = u16 where it >= 1
+type Token = literal(u8) | repeat(length: u16, distance: Distance) | end
+
+// How far a call has come in its input and its output.
+data Cursor { consumed: Size = 0, produced: Size = 0 }
+
+// Makes a decoder for streams that were encoded with these settings. Its window is the only memory
+// that it ever allocates.
+pub fn Decoder.new(settings: Settings = Settings {}) -> Decoder {
+  Decoder { window: List.filled(settings.window_size(), u8(0)), settings }
+}
+
+// Gets ready for a new stream with the same settings.
+pub fn Decoder.reset(edit self) {
+  claim never allocates
+
+  (@pending, @pending_bits, @is_past_header) = (0, 0, false)
+  (@window_filled, @match_left) = (0, 0)
+}
+
+// Decodes until the input runs out, the output is full or the stream ends. Either may have any
+// size, even 0. Start the next call's input with whatever this one didn't consume.
+//
+// All of `output` may be used as scratch space, so only output[..produced] means anything
+// afterward. Once a stream has finished or failed, later calls say so again, until `reset`.
+pub fn Decoder.decode(edit self, input: [u8], edit output: [u8]) -> Progress fails Damaged {
+  claim never allocates
+  claim never frees
+
+  var at = Cursor {}
+  status = @run(input, edit output, edit at) catch damage {
+    @remember(output[..at.produced])
+    fail Damaged { damage, consumed: at.consumed, produced: at.produced }
+  }
+
+  @remember(output[..at.produced])
+  Progress { status, consumed: at.consumed, produced: at.produced }
+}
+
+// A token's bits are dropped only once it has been carried out. So after a pause, the end or any
+// damage, the next call finds the same token.
+fn Decoder.run(edit self, input: [u8], edit output: [u8], edit at: Cursor) -> Status fails Damage {
+  if not @is_past_header {
+    if not @refill(header_bits, input, edit at) { return :needs_input }
+    if @pending != format.to_header(@settings) { fail :wrong_header }
+    @drop_bits(header_bits)
+    @is_past_header = true
+  }
+
+  loop {
+    if @match_left > 0 {
+      count = min(Int(@match_left), output.size - at.produced)
+      @copy_match(edit output[..at.produced + count], at.produced, @match_distance)
+      at.produced += count
+      @match_left -= u16(count)
+      if @match_left > 0 { return :needs_output }
+    }
+
+    token = @peek_token(input, edit at) else return :needs_input
+    match token {
+      :literal(byte) => {
+        if at.produced == output.size { return :needs_output }
+        output[at.produced] = byte
+        at.produced += 1
+        @drop_bits(literal_bits)
+      }
+      :repeat(length, distance) => {
+        if distance > @window_filled + at.produced { fail :bad_distance }
+        (@match_left, @match_distance) = (length, distance)
+        @drop_bits(format.match_bits(@settings))
+      }
+      :end => {
+        if @pending >> format.end_bits(@settings) != 0 { fail :bad_padding }
+        return :finished
+      }
+    }
+  }
+}
+
+// Consumes only the bytes that the next token needs. Returns none if the input ends first.
+inline fn Decoder.peek_token(edit self, input: [u8], edit at: Cursor) -> Token? {
+  if not @refill(1, input, edit at) { return none }
+  if @pending & 1 == 0 {
+    if not @refill(literal_bits, input, edit at) { return none }
+    return :literal(u8.wrap(@pending >> 1))
+  }
+
+  if not @refill(format.end_bits(@settings), input, edit at) { return none }
+  code = length_code(@pending, @settings)
+  if code == 0 { return :end }
+  if not @refill(format.match_bits(@settings), input, edit at) { return none }
+  :repeat(u16(@settings.min_length() + code - 1), distance_of(@pending, @settings))
+}
+
+// Consumes bytes until `bits` bits are pending. Returns false if the input ends first.
+inline fn Decoder.refill(edit self, bits: Size, input: [u8], edit at: Cursor) -> Bool {
+  while @pending_bits < bits {
+    byte = input.get(at.consumed) else return false
+    @pending |= u32(byte) << @pending_bits
+    @pending_bits += 8
+    at.consumed += 1
+  }
+
+  true
+}
+
+inline fn Decoder.drop_bits(edit self, bits: Size) {
+  @pending >>= bits
+  @pending_bits -= u8(bits)
+}
+
+inline fn length_code(token: u64, settings: Settings) -> Size {
+  low_bits(token >> 1, settings.length_bits)
+}
+
+inline fn distance_of(token: u64, settings: Settings) -> Distance {
+  u16(low_bits(token >> (1 + settings.length_bits), settings.window_bits) + 1)
+}
+
+inline fn low_bits(word: u64, count: u8) -> Size { Int(word & ((u64(1) << count) - 1)) }
+
+// Fills output[start..], each byte with the one that's `distance` before it.
+fn Decoder.copy_match(self, edit output: [u8], start: Size, distance: Distance) {
+  for to in start..output.size {
+    from = to - distance
+    output[to] = if from >= 0 { output[from] } else { @window[@window_index(-from)] }
+  }
+}
+
+// Where the window has the byte that came `back` bytes before this call's output.
+inline fn Decoder.window_index(self, back: Size) -> Size {
+  if back <= @window_next { @window_next - back } else { @window_next - back + @window.size }
+}
+
+// Adds a call's output to the window.
+fn Decoder.remember(edit self, written: [u8]) {
+  kept = written.last_items(@window.size)
+  before_wrap = min(kept.size, @window.size - @window_next)
+  @window[@window_next..@window_next + before_wrap].copy_from(kept[..before_wrap])
+  if @window_next + kept.size < @window.size {
+    @window_next += u16(kept.size)
+  } else {
+    @window_next = u16(kept.size - before_wrap)
+    @window[..@window_next].copy_from(kept[before_wrap..])
+  }
+
+  @window_filled = u16(min(@window_filled + kept.size, @window.size))
+}

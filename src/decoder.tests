@@ -1,0 +1,148 @@
+import random
+import ./encoder
+import ./plain { Outcome }
+import ./samples
+
+// The most input and output that a call is given.
+const piece_sizes = [1, 7, 50, 300, 5000]
+
+// Decodes in pieces of random sizes, some of them empty. No call sees an earlier one's output.
+fn decode_in_pieces(
+  edit decoder: Decoder,
+  stream: [u8],
+  most_input: Int,
+  most_output: Int,
+) -> Outcome {
+  var rng = random.new(stream.size), bytes = List<u8>(), consumed = 0
+  loop {
+    input = stream[consumed..].first_items(rng.below(most_input + 1))
+    var output = List.filled(rng.below(most_output + 1), u8(0xaa))
+    progress = decoder.decode(input, edit output) catch e {
+      bytes.extend(output[..e.produced])
+      expect decoder.decode(stream, edit output) fails Damaged { consumed: 0, produced: 0, .. }
+      ending =
+        plain.Ending.from_name(e.damage.name) else panic("the model has every kind of damage")
+      return Outcome { bytes, ending, consumed: consumed + e.consumed }
+    }
+
+    bytes.extend(output[..progress.produced])
+    consumed += progress.consumed
+    match progress.status {
+      :needs_input => {
+        expect progress.consumed == input.size
+        if consumed == stream.size { return Outcome { bytes, ending: :truncated, consumed } }
+      }
+      :needs_output => { expect progress.produced == output.size }
+      :finished => return Outcome { bytes, ending: :finished, consumed }
+    }
+  }
+}
+
+fn check_against_model(stream: [u8], settings: Settings) {
+  expected = plain.decode(stream, settings.window_bits, settings.length_bits)
+  for most_input in piece_sizes {
+    for most_output in piece_sizes {
+      var decoder = Decoder(settings)
+      expect decode_in_pieces(edit decoder, stream, most_input, most_output) == expected
+    }
+  }
+}
+
+test "pieces make no difference, at any setting" {
+  for seed, settings in format.all_settings {
+    stream = encoder.encode(samples.repetitive(seed, 1500), settings)
+    check_against_model(concat([stream, "and what comes after it"]), settings)
+  }
+}
+
+test "nor when the largest window wraps around" {
+  settings = Settings { window_bits: 15, length_bits: 8 }
+  check_against_model(encoder.encode(samples.repetitive(1, 80_000), settings), settings)
+}
+
+test "nor in a stream with a flipped bit" (seed: u16, settings: Settings) {
+  var stream = encoder.encode(samples.repetitive(seed, 600), settings), rng = random.new(seed)
+  stream[rng.below(stream.size)] ^= u8(1) << rng.below(8)
+  check_against_model(stream, settings)
+}
+
+test "nor in a stream that turns into noise" (seed: u16, settings: Settings, noise: List<u8>) {
+  stream = encoder.encode(samples.repetitive(seed, 300), settings)
+  check_against_model(concat([stream[..seed % stream.size], noise]), settings)
+}
+
+test "a pause at every pair of an input and an output byte" {
+  settings = Settings { window_bits: 5, length_bits: 5 }
+  data = samples.repetitive(3, 200)
+  stream = encoder.encode(data, settings)
+  for input_size in 0..=stream.size {
+    for output_size in 0..=data.size {
+      var decoder = Decoder(settings), output = List.filled(data.size, u8(0xaa))
+      first = decoder.decode(stream[..input_size], edit output[..output_size])
+      second = decoder.decode(stream[first.consumed..], edit output[first.produced..])
+      expect second.status == :finished and output == data
+    }
+  }
+}
+
+test "a stream that's cut short anywhere never finishes" (seed: u16, settings: Settings) {
+  data = samples.repetitive(seed, 200)
+  stream = encoder.encode(data, settings)
+  for size in 0..stream.size {
+    var decoder = Decoder(settings), output = [u8(0); 200]
+    progress = decoder.decode(stream[..size], edit output)
+    expect progress.status == :needs_input and data.starts_with(output[..progress.produced])
+  }
+}
+
+fn decode_once(stream: [u8]) -> Progress {
+  var decoder = Decoder(), output = [u8(0); 64]
+  decoder.decode(stream, edit output)
+}
+
+test "each kind of damage is named, with the progress before it" {
+  expect decode_once(encoder.encode("a", Settings { length_bits: 5 })) fails Damaged {
+    damage: :wrong_header,
+    consumed: 1,
+    produced: 0,
+  }
+
+  expect decode_once([0x48, 0b100_0000_1]) fails Damaged {
+    damage: :bad_padding,
+    consumed: 2,
+    produced: 0,
+  }
+
+  // One literal, and then a match at distance 2.
+  bits: u64 = 0b00000001_0100_1_01100001_0_0100_1000
+  expect decode_once(bits.le_bytes()) fails Damaged {
+    damage: :bad_distance,
+    consumed: 4,
+    produced: 1,
+  }
+}
+
+test "a finished decoder consumes nothing more" {
+  stream = encoder.encode("abc", Settings {})
+  var decoder = Decoder(), output = [u8(0); 64]
+  expect decoder.decode(stream, edit output).status == :finished
+  expect decoder.decode([u8(0); 64], edit output)
+    == Progress { status: :finished, consumed: 0, produced: 0 }
+}
+
+test "a reset at any point leaves nothing of the last stream" (seed: u16, room: u8) {
+  stream = encoder.encode(samples.repetitive(seed, 200), Settings {})
+  var decoder = Decoder(), output = [u8(0); 256]
+  _ = decoder.decode(stream, edit output[..room])
+
+  // This stream starts with a match, which must not reach the old window.
+  decoder.reset()
+  expect decoder.decode([0x48, 0b0100_1, 0], edit output) fails Damaged {
+    damage: :bad_distance,
+    produced: 0,
+    ..,
+  }
+
+  decoder.reset()
+  expect decode_in_pieces(edit decoder, stream, 7, 7) == plain.decode(stream, 8, 4)
+}
