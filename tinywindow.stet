@@ -3,6 +3,7 @@
 
 pub module
 
+import system
 import ./src/decoder
 import ./src/encoder
 import ./src/format
@@ -26,4 +27,52 @@ pub fn encode(data: [u8], settings: Settings = Settings {}) -> List<u8> {
   tested claim result.size <= data.size + data.size / 8 + 3
 
   encoder.encode(data, settings)
+}
+
+// Returns the settings that a stream was encoded with, from its first byte. Returns none if the
+// stream is empty, or that byte isn't a header.
+pub fn settings_of(stream: [u8]) -> Settings? { format.from_header(try stream.first()) }
+
+pub type DecodeError =
+  | truncated
+  | damaged(damage: Damage, offset: Size)
+  | trailing_bytes(offset: Size)
+  | too_large(max_bytes: Size)
+
+pub DecodeError is Shown {
+  fn text(self) -> Text {
+    match self {
+      :truncated => "the stream is cut short"
+      :damaged(damage, offset) => "{damage} (found at byte {offset})"
+      :trailing_bytes(offset) => "there's more data after the stream's end, at byte {offset}"
+      :too_large(max_bytes) => "the decoded data is larger than max_bytes, which is {max_bytes}"
+    }
+  }
+}
+
+// Decodes a whole stream into a new list. Where memory is short, use a Decoder.
+pub fn decode(stream: [u8], max_bytes: Size = system.default_decode_limit) -> List<u8>
+    fails DecodeError {
+  claim if succeeds { result.size <= max_bytes }
+
+  if stream.is_empty() { fail :truncated }
+  var state = Decoder(settings_of(stream) else fail :damaged(:wrong_header, 0))
+  var data = List<u8>(), buffer = [u8(0); 16_384], consumed = 0
+  loop {
+    progress = state.decode(stream[consumed..], edit buffer) catch e {
+      fail :damaged(e.damage, consumed + e.consumed - 1)
+    }
+
+    if progress.produced > max_bytes - data.size { fail :too_large(max_bytes) }
+    data.extend(buffer[..progress.produced])
+    consumed += progress.consumed
+    match progress.status {
+      :needs_input => fail :truncated
+      :needs_output => {}
+      :finished => break
+    }
+  }
+
+  if consumed < stream.size { fail :trailing_bytes(consumed) }
+  data
 }
