@@ -17,6 +17,9 @@ pub const literal_bits = 9
 // The most that max_length() can be, for any settings.
 pub const longest_match = 257
 
+// The size of a Decoder, apart from its window's bytes. test/hosts.sh measures it.
+const decoder_state_size = 40
+
 pub type WindowBits = u8 where 4 <= it <= 15
 pub type LengthBits = u8 where 1 <= it <= 8
 
@@ -26,6 +29,9 @@ pub data Settings { window_bits: WindowBits = 8, length_bits: LengthBits = 4 }
 
 // The bytes in the decoder's window, which is also the farthest that a match can reach.
 pub fn Settings.window_size(self) -> Size { 1 << Int(@window_bits) }
+
+// The exact bytes that a Decoder takes in a native build, which are its state and its window.
+pub fn Settings.decoder_memory(self) -> Size { decoder_state_size + @window_size() }
 
 // The shortest match, which is the shortest that takes fewer bits than its bytes would as literals.
 pub fn Settings.min_length(self) -> Size {

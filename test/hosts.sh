@@ -1,0 +1,10 @@
+#!/bin/sh
+set -e
+
+# Checks, at every setting, that a built decoder takes exactly decoder_memory() bytes, and allocates
+# nothing after setup. It's measured from C, which can see a type's size and replace the allocator.
+mkdir -p tmp
+built=tmp/memory
+stet build test/memory/probe.stet --lib c -o $built
+cc -O1 -iquote $built test/memory/measure.c $built/probe_rt.c $built/libprobe.a -pthread -o $built/measure
+$built/measure

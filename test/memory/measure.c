@@ -1,0 +1,48 @@
+// Measures a decoder from outside, with an allocator that counts what it's asked for.
+
+#include "probe.h"
+#include <assert.h>
+#include <stdlib.h>
+
+static size_t allocated;
+
+static void *allocate(size_t size) { allocated += size; return malloc(size); }
+static void *allocate_zeros(size_t size) { allocated += size; return calloc(1, size); }
+static void *resize(void *block, size_t size) { allocated += size; return realloc(block, size); }
+static const probe_Allocator counting = {allocate, allocate_zeros, resize, free};
+
+static uint8_t table[100000];
+
+static void measure(probe_Settings settings) {
+  probe_U8List stream = probe_encode((probe_Bytes){table, sizeof table}, &settings);
+
+  allocated = 0;
+  probe_Decoder decoder;
+  probe_new_decoder(&settings, &decoder);
+  assert(sizeof decoder + allocated == (size_t)probe_decoder_memory(&settings));
+
+  allocated = 0;
+  size_t consumed = 0, produced = 0;
+  probe_Progress progress;
+  do {
+    uint8_t piece[500];
+    probe_Bytes rest = {stream.data + consumed, stream.size - consumed};
+    progress = probe_decode(&decoder, rest, (probe_MutableBytes){piece, sizeof piece});
+    consumed += progress.consumed;
+    for (int i = 0; i < progress.produced; i++, produced++) assert(piece[i] == table[produced]);
+  } while (progress.status == probe_Status_needs_output);
+
+  assert(progress.status == probe_Status_finished && produced == sizeof table);
+  assert(allocated == 0);
+
+  probe_drop_Decoder(&decoder);
+  probe_drop_U8List(&stream);
+}
+
+int main(void) {
+  probe_use_allocator(&counting);
+  for (size_t i = 0; i < sizeof table; i++) table[i] = (uint8_t)(i * i / 5000);
+  for (uint8_t window_bits = 4; window_bits <= 15; window_bits++)
+    for (uint8_t length_bits = 1; length_bits <= 8; length_bits++)
+      measure((probe_Settings){.window_bits = window_bits, .length_bits = length_bits});
+}

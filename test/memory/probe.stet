@@ -1,0 +1,13 @@
+// The calls that measure.c needs.
+
+import tinywindow { Decoder, Progress, Settings }
+
+export fn decoder_memory(settings: Settings) -> Int { settings.decoder_memory() }
+
+export fn encode(data: [u8], settings: Settings) -> List<u8> { tinywindow.encode(data, settings) }
+
+export fn new_decoder(settings: Settings) -> Decoder { Decoder(settings) }
+
+export fn decode(edit decoder: Decoder, input: [u8], edit output: [u8]) -> Progress {
+  decoder.decode(input, edit output) catch _ { panic("the stream came from the encoder") }
+}
