@@ -7,6 +7,7 @@ import system
 import ./src/decoder
 import ./src/encoder
 import ./src/format
+import ./src/tuner
 
 pub type Settings = format.Settings
 pub type WindowBits = format.WindowBits
@@ -18,8 +19,18 @@ pub type Status = decoder.Status
 pub type Damaged = decoder.Damaged
 pub type Damage = decoder.Damage
 
+pub type Tuning = tuner.Tuning
+pub type TuneError = tuner.TuneError
+
 // Every pair of widths that the format allows.
 pub const all_settings: List<Settings> = format.all_settings
+
+// Tries each candidate whose decoder takes at most memory_limit bytes, and returns the one that
+// encodes the sample smallest. A tie goes to less memory, and then to the earlier candidate.
+pub fn tune(sample: [u8], memory_limit: Int, candidates: [Settings] = all_settings) -> Tuning
+    fails TuneError {
+  tuner.tune(sample, memory_limit, candidates)
+}
 
 // Compresses data into the shortest stream that these settings allow.
 pub fn encode(data: [u8], settings: Settings = Settings {}) -> List<u8> {

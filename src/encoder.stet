@@ -33,6 +33,11 @@ pub fn encode(data: [u8], settings: Settings) -> List<u8> {
   writer.finish()
 }
 
+// The size of the stream that `encode` would write, given the matches in the settings' window.
+pub fn stream_size(found: [Match], settings: Settings) -> Size {
+  cheapest_plan(found, settings).stream_size
+}
+
 // Works back from the end. Every match costs the same, and min_length is chosen so that encoding
 // fewer bytes never costs more. So a match is never worth cutting short, and each position has only
 // two choices.

@@ -1,0 +1,77 @@
+// Tries settings on sample data, and picks the best that fit a memory limit.
+
+import ./encoder
+import ./format { Settings }
+import ./matches
+
+// The settings, the exact bytes that their decoder takes, and the size of the sample's stream.
+pub data Tuning { settings: Settings, memory: Size, encoded_size: Size }
+
+pub type TuneError = no_candidates | nothing_fits(least_memory: Size)
+
+pub TuneError is Shown {
+  fn text(self) -> Text {
+    match self {
+      :no_candidates => "there are no settings to try"
+      :nothing_fits(least) =>
+        "no settings fit the memory limit, since the smallest decoder takes {least} bytes"
+    }
+  }
+}
+
+pub fn tune(sample: [u8], memory_limit: Int, candidates: [Settings]) -> Tuning fails TuneError {
+  claim succeeds == candidates.any(settings => settings.decoder_memory() <= memory_limit)
+  claim if succeeds {
+    candidates.has(result.settings) and result.memory <= memory_limit
+  }
+
+  claim if succeeds { is_trial_of(result, sample, result.settings) }
+
+  // Nothing that fits is smaller, or is as small and takes less memory.
+  claim if succeeds {
+    every other in candidates {
+      if other.decoder_memory() <= memory_limit {
+        (result.encoded_size, result.memory) <= (size_with(sample, other), other.decoder_memory())
+      }
+    }
+  }
+
+  least_memory =
+    candidates.map(settings => settings.decoder_memory()).min() else fail :no_candidates
+  fitting = candidates.filter(settings => settings.decoder_memory() <= memory_limit)
+  trials = try_each(sample, fitting.sorted_by(settings => settings.window_bits))
+  trials.min_by(trial => (trial.encoded_size, trial.memory)) else fail :nothing_fits(least_memory)
+}
+
+// Finding the matches is the slow part, so neighbors with the same window share them.
+fn try_each(sample: [u8], candidates: [Settings]) -> List<Tuning> {
+  claim result.size == candidates.size
+  claim every i, settings in candidates { is_trial_of(result[i], sample, settings) }
+
+  var trials = List<Tuning>(), found = List<matches.Match>(), window_size = 0
+  for done, settings in candidates {
+    invariant window_size == 0 or found == matches.find_longest(sample, window_size)
+    invariant trials.size == done
+    invariant every i in 0..done { is_trial_of(trials[i], sample, candidates[i]) }
+
+    if settings.window_size() != window_size {
+      window_size = settings.window_size()
+      found = matches.find_longest(sample, window_size)
+    }
+
+    encoded_size = encoder.stream_size(found, settings)
+    trials.push(Tuning { settings, memory: settings.decoder_memory(), encoded_size })
+  }
+
+  trials
+}
+
+spec fn size_with(sample: [u8], settings: Settings) -> Int {
+  encoder.stream_size(matches.find_longest(sample, settings.window_size()), settings)
+}
+
+spec fn is_trial_of(trial: Tuning, sample: [u8], settings: Settings) -> Bool {
+  trial.settings == settings
+    and trial.memory == settings.decoder_memory()
+    and trial.encoded_size == size_with(sample, settings)
+}
