@@ -1,7 +1,7 @@
 // Chooses between literals and matches, and writes them out.
 
 import ./format { Settings, header_bits, literal_bits }
-import ./matches { Match }
+import ./matches { Finder, Match }
 
 // A power of two that exceeds format.longest_match, which is as far ahead as a plan has to look.
 const cost_ring_size = 512
@@ -11,7 +11,7 @@ data Plan { uses_match: List<Bool>, stream_size: Size }
 
 // Returns a stream that's as short as any that these settings allow.
 pub fn encode(data: [u8], settings: Settings) -> List<u8> {
-  found = matches.find_longest(data, settings.window_size())
+  found = Finder(data).longest(settings.window_size())
   plan = cheapest_plan(found, settings)
   var writer = BitWriter {}
   writer.stream.reserve(plan.stream_size)

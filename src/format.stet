@@ -14,7 +14,8 @@
 pub const header_bits = 8
 pub const literal_bits = 9
 
-// The most that max_length() can be, for any settings.
+// The most that window_size() and max_length() can be, for any settings.
+pub const largest_window = 1 << 15
 pub const longest_match = 257
 
 // The size of a Decoder, apart from its window's bytes. test/hosts.sh measures it.

@@ -1,72 +1,73 @@
-// Finds the longest match at every position of the data.
+// Finds the longest match at every position of the data, in linear time.
 //
-// The positions in the window are kept in binary trees, one for each first byte, and sorted by the
-// bytes that follow. Each new position becomes its tree's root, by splitting the old tree into what
-// sorts before it and what sorts after. That walk passes its two nearest neighbors, one of which is
-// its longest match. Nodes get older with depth, so a walk ends at the first that has left the
-// window, and nothing is ever deleted.
+// Of all the suffixes that start in the window, the one that shares most with a position's own is
+// next to it in sorted order. So the suffixes are sorted once, for any size of window, and the
+// window is a set of their ranks.
 
-import ./format { longest_match }
+import ./format { largest_window, longest_match }
+import ./rank_set { RankSet }
+import ./suffixes
+
+// The data is sorted in blocks that fit in the processor's cache, each with enough of the bytes
+// around it that no match is lost.
+const block_size = rank_set.capacity - largest_window - longest_match
 
 // A length of 0 means that nothing in the window matches.
 pub data Match { length: u16 = 0, distance: u16 = 0 }
 
-const no_node = -1
+pub type Finder { blocks: List<Block> }
 
-// Returns a match for each byte of the data. None is longer than longest_match.
-pub fn find_longest(data: [u8], window_size: Size) -> List<Match> {
-  require window_size.is_power_of_two(), window_size <= 1 << 15
+// The block's own positions are start..end in `text`. `order` gives the position that has each
+// rank, and `ranks` is its inverse.
+type Block { text: List<u8>, start: Size, end: Size, order: List<i32>, ranks: List<i32> }
 
-  var roots = [no_node; 256]
-
-  // A ring with two links for each position. It's longer than the window, so that the newest
-  // position doesn't share its links with the oldest.
-  var links = List.filled(4 * window_size, no_node)
-  List.filled_by(data.size, at => {
-    root = replace(edit roots[data[at]], at)
-    insert(data, at, root, edit links, window_size)
-  })
+pub fn Finder.new(data: [u8]) -> Finder {
+  Finder {
+    blocks: List.filled_by(data.size.ceil_div(block_size), i => Block(data, i * block_size)),
+  }
 }
 
-// Splits the tree at `root` into the two children of `at`, and returns the longest match in it.
-inline fn insert(data: [u8], at: Size, root: Int, edit links: [Int], window_size: Size) -> Match {
-  oldest = max(at - window_size, 0)
-  limit = min(longest_match, data.size - at)
-  mask = links.size - 1
+// Returns a match for each byte of the data. None is longer than longest_match.
+pub fn Finder.longest(self, window_size: Size) -> List<Match> {
+  require 1 <= window_size <= largest_window
 
-  // Each side has a link that's waiting for its next node. Every node that's left sorts between the
-  // sides, so it shares at least as many bytes with `at` as both of them do.
-  var left_link = (2 * at) & mask, left_shared = 0
-  var right_link = left_link + 1, right_shared = 0
-  var best = Match {}, node = root
-  while node >= oldest {
-    length = shared_length(data, node, at, min(left_shared, right_shared), limit)
-    if length > best.length {
-      best = Match { length: u16(length), distance: u16(at - node) }
-    }
+  var found = List<Match>()
+  found.reserve(@blocks.sum(block => block.end - block.start))
+  for block in @blocks { block.add_matches(window_size, edit found) }
+  found
+}
 
-    children = (2 * node) & mask
-    if length == limit {
-      // No later search could tell the two apart, so the newer takes the older one's place.
-      links[left_link] = links[children]
-      links[right_link] = links[children + 1]
-      return best
-    }
+fn Block.new(data: [u8], offset: Size) -> Block {
+  start = min(offset, largest_window)
+  text = data[offset - start..].first_items(start + block_size + longest_match)
+  order = suffixes.sort(text.map(byte => i32(byte)), 256)
+  var ranks = List.filled(text.size, i32(0))
+  for rank, at in order { ranks[at] = i32(rank) }
+  Block { text, start, end: min(start + block_size, text.size), order, ranks }
+}
 
-    if data[node + length] < data[at + length] {
-      links[left_link] = node
-      (left_link, left_shared) = (children + 1, length)
-      node = links[left_link]
-    } else {
-      links[right_link] = node
-      (right_link, right_shared) = (children, length)
-      node = links[right_link]
-    }
+fn Block.add_matches(self, window_size: Size, edit found: List<Match>) {
+  var window = RankSet(@text.size)
+  for rank in @ranks[..@start].last_items(window_size) { window.add(rank) }
+
+  var before = Match {}, after = Match {}
+  for at in @start..@end {
+    rank = @ranks[at]
+    before = @match_with(window.before(rank), at, before)
+    after = @match_with(window.after(rank), at, after)
+    found.push(if before.length >= after.length { before } else { after })
+    window.add(rank)
+    if at >= window_size { window.remove(@ranks[at - window_size]) }
   }
+}
 
-  links[left_link] = no_node
-  links[right_link] = no_node
-  best
+// `previous` is the last position's match on the same side. All but its first byte still match, and
+// this neighbor is at least as near in the order, so those bytes needn't be compared again.
+inline fn Block.match_with(self, neighbor: Int?, at: Size, previous: Match) -> Match {
+  earlier = Int(@order[neighbor else return Match {}])
+  known = max(Int(previous.length) - 1, 0)
+  length = shared_length(@text, earlier, at, known, min(longest_match, @text.size - at))
+  Match { length: u16(length), distance: u16(at - earlier) }
 }
 
 // Counts the bytes that agree from two positions on, up to `limit`. The first `known` are skipped.

@@ -1,8 +1,9 @@
+import random
 import ./plain
 import ./samples
 
 fn check_matches(data: [u8], window_size: Size) {
-  found = find_longest(data, window_size)
+  found = Finder(data).longest(window_size)
   expect found.size == data.size
   for at, longest in found {
     expect longest.length == plain.longest_match(data, at, window_size, 257)
@@ -24,6 +25,17 @@ test "every string of ten bits, in a window of four" {
 }
 
 test "a match reaches the oldest byte in the window, and no farther" {
-  expect find_longest("ab..............ab", 16)[16] == Match { length: 2, distance: 16 }
-  expect find_longest("ab...............ab", 16)[17].length == 0
+  expect Finder("ab..............ab").longest(16)[16] == Match { length: 2, distance: 16 }
+  expect Finder("ab...............ab").longest(16)[17].length == 0
+}
+
+test "the longest and farthest matches are found on both sides of a block's edge" {
+  var rng = random.new(1)
+  row = rng.bytes(largest_window)
+  data = List.filled_by(block_size + 1000, at => row[at % row.size])
+  found = Finder(data).longest(largest_window)
+  expect found.size == data.size
+  for at in block_size - 300..block_size + 300 {
+    expect found[at] == Match { length: 257, distance: 32_768 }
+  }
 }

@@ -9,7 +9,7 @@ const empty: i32 = -1
 // 0..alphabet_size.
 pub fn sort(text: [i32], alphabet_size: Size) -> List<i32> {
   require text.size < 1 << 31
-  max_depth 32  // Each level has at most half the symbols of the one above.
+  decreases text.size  // Each level has at most half the symbols of the one above.
 
   if text.is_empty() { return [] }
   var rises = List.filled(text.size, false)

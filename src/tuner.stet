@@ -2,7 +2,7 @@
 
 import ./encoder
 import ./format { Settings }
-import ./matches
+import ./matches { Finder, Match }
 
 // The settings, the exact bytes that their decoder takes, and the size of the sample's stream.
 pub data Tuning { settings: Settings, memory: Size, encoded_size: Size }
@@ -48,15 +48,16 @@ fn try_each(sample: [u8], candidates: [Settings]) -> List<Tuning> {
   claim result.size == candidates.size
   claim every i, settings in candidates { is_trial_of(result[i], sample, settings) }
 
-  var trials = List<Tuning>(), found = List<matches.Match>(), window_size = 0
+  finder = Finder(sample)
+  var trials = List<Tuning>(), found = List<Match>(), window_size = 0
   for done, settings in candidates {
-    invariant window_size == 0 or found == matches.find_longest(sample, window_size)
+    invariant window_size == 0 or found == finder.longest(window_size)
     invariant trials.size == done
     invariant every i in 0..done { is_trial_of(trials[i], sample, candidates[i]) }
 
     if settings.window_size() != window_size {
       window_size = settings.window_size()
-      found = matches.find_longest(sample, window_size)
+      found = finder.longest(window_size)
     }
 
     encoded_size = encoder.stream_size(found, settings)
@@ -67,7 +68,7 @@ fn try_each(sample: [u8], candidates: [Settings]) -> List<Tuning> {
 }
 
 spec fn size_with(sample: [u8], settings: Settings) -> Int {
-  encoder.stream_size(matches.find_longest(sample, settings.window_size()), settings)
+  encoder.stream_size(Finder(sample).longest(settings.window_size()), settings)
 }
 
 spec fn is_trial_of(trial: Tuning, sample: [u8], settings: Settings) -> Bool {
