@@ -5,6 +5,17 @@
 
 import ./format { Settings, header_bits, literal_bits }
 
+// The fast path reads up to six literals from one word. These are the bits that start them, and the
+// bit after the last.
+const literal_flags: u64 = 1 | (1 << 9) | (1 << 18) | (1 << 27) | (1 << 36) | (1 << 45)
+const after_six_literals: u64 = 1 << 54
+
+// The input and the room that a pass of the fast path needs: two words to read, and a word of
+// literals and one copy to write.
+const copy_size = 16
+const fast_input = 16
+const fast_output = 8 + copy_size
+
 // Why a call stopped.
 pub type Status =
   | needs_input   // All of the input was consumed. If there's no more, the stream was cut short.
@@ -107,6 +118,7 @@ fn Decoder.run(edit self, input: [u8], edit output: [u8], edit at: Cursor) -> St
       if @match_left > 0 { return :needs_output }
     }
 
+    if @can_run_fast(input, output, at) { @run_fast(input, edit output, edit at) }
     token = @peek_token(input, edit at) else return :needs_input
     match token {
       :literal(byte) => {
@@ -125,6 +137,74 @@ fn Decoder.run(edit self, input: [u8], edit output: [u8], edit at: Cursor) -> St
         return :finished
       }
     }
+  }
+}
+
+// The fast path reads the pending bits again, so they have to be from the last byte of this input
+// that was consumed.
+inline fn Decoder.can_run_fast(self, input: [u8], output: [u8], at: Cursor) -> Bool {
+  at.consumed + fast_input <= input.size
+    and at.produced + fast_output <= output.size
+    and at.consumed > 0
+    and @pending_bits < 8
+}
+
+// Decodes a word at a time while there's plenty of input and room. It stops before any token that
+// needs care, such as the end, damage or a match that nearly fills the output.
+fn Decoder.run_fast(edit self, input: [u8], edit output: [u8], edit at: Cursor) {
+  settings = @settings
+  (min_length, match_bits) = (settings.min_length(), format.match_bits(settings))
+  var bit: Int = 8 * at.consumed - @pending_bits, produced = at.produced
+  while (bit >> 3) + fast_input <= input.size and produced + fast_output <= output.size {
+    word = load_bits(input, bit)
+    run_bits = ((word & literal_flags) | after_six_literals).trailing_zeros()
+    output.store_le64(produced, literal_bytes(word))
+    produced += run_bits / literal_bits
+    bit += run_bits
+
+    token = load_bits(input, bit)
+    if token & 1 == 0 { continue }
+    code = length_code(token, settings)
+    distance = distance_of(token, settings)
+    end = produced + min_length + code - 1
+    if code == 0 or end + copy_size > output.size { break }
+    if distance <= produced {
+      copy_loosely(edit output, produced, end, distance)
+    } else if distance <= @window_filled + produced {
+      @copy_match(edit output[..end], produced, distance)
+    } else {
+      break
+    }
+
+    produced = end
+    bit += match_bits
+  }
+
+  at = Cursor { consumed: bit.ceil_div(8), produced }
+  @pending_bits = u8(8 * at.consumed - bit)
+  @pending = u32(input[at.consumed - 1]) >> (8 - @pending_bits)
+}
+
+// Returns at least 57 bits of the input.
+inline fn load_bits(input: [u8], bit: Int) -> u64 { input.load_le64(bit >> 3) >> (bit & 7) }
+
+// Takes the flags out of six literals.
+inline fn literal_bytes(word: u64) -> u64 {
+  var bytes: u64 = 0
+  for i in 0..6 { bytes |= (word >> (i + 1)) & (u64(0xff) << (8 * i)) }
+  bytes
+}
+
+// Writes a match from earlier in the output, and may spoil up to copy_size bytes after `end`.
+inline fn copy_loosely(edit output: [u8], start: Size, end: Size, distance: Distance) {
+  var to = start, gap = Int(distance)
+  while to < end {
+    output.copy16(to - gap, to)
+
+    // Only `gap` of those bytes are right if the copy overlapped. But then the pattern has been
+    // written twice, so the next copy can start twice as far back.
+    to += min(gap, copy_size)
+    if gap < copy_size { gap *= 2 }
   }
 }
 
@@ -172,10 +252,15 @@ inline fn low_bits(word: u64, count: u8) -> Size { Int(word & ((u64(1) << count)
 
 // Fills output[start..], each byte with the one that's `distance` before it.
 fn Decoder.copy_match(self, edit output: [u8], start: Size, distance: Distance) {
-  for to in start..output.size {
-    from = to - distance
-    output[to] = if from >= 0 { output[from] } else { @window[@window_index(-from)] }
+  var to = start
+  while to < min(distance, output.size) {
+    from = @window_index(distance - to)
+    count = min(min(distance, output.size) - to, @window.size - from)
+    output[to..to + count].copy_from(@window[from..from + count])
+    to += count
   }
+
+  for i in to..output.size { output[i] = output[i - distance] }
 }
 
 // Where the window has the byte that came `back` bytes before this call's output.
