@@ -46,8 +46,8 @@ pub fn settings_of(stream: [u8]) -> Settings? { format.from_header(try stream.fi
 
 pub type DecodeError =
   | truncated
-  | damaged(damage: Damage, offset: Size)
-  | trailing_bytes(offset: Size)
+  | damaged(damage: Damage, offset: Int)
+  | trailing_bytes(offset: Int)
   | too_large(max_bytes: Size)
 
 pub DecodeError is Shown {
@@ -64,12 +64,16 @@ pub DecodeError is Shown {
 // Decodes a whole stream into a new list. Where memory is short, use a Decoder.
 pub fn decode(stream: [u8], max_bytes: Size = system.default_decode_limit) -> List<u8>
     fails DecodeError {
+  claim never panics
+  claim terminates
   claim if succeeds { result.size <= max_bytes }
 
   if stream.is_empty() { fail :truncated }
   var state = Decoder(settings_of(stream) else fail :damaged(:wrong_header, 0))
   var data = List<u8>(), buffer = [u8(0); 16_384], consumed = 0
   loop {
+    decreases max_bytes - data.size
+
     progress = state.decode(stream[consumed..], edit buffer) catch e {
       fail :damaged(e.damage, consumed + e.consumed - 1)
     }

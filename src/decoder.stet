@@ -56,7 +56,8 @@ pub type Decoder {
   is_past_header: Bool = false,
   settings: Settings,
 }
-  where window_next < window.size <= 1 << 15
+  where window.size == settings.window_size()
+    and window_next < window.size
     and window_filled <= window.size
     and match_distance <= window.size
 
@@ -65,6 +66,10 @@ type Token = literal(u8) | repeat(length: u16, distance: Distance) | end
 
 // How far a call has come in its input and its output.
 data Cursor { consumed: Size = 0, produced: Size = 0 }
+
+fn Cursor.is_within(self, input: [u8], output: [u8]) -> Bool {
+  @consumed <= input.size and @produced <= output.size
+}
 
 // Makes a decoder for streams that were encoded with these settings. Its window is the only memory
 // that it ever allocates.
@@ -88,6 +93,16 @@ pub fn Decoder.reset(edit self) {
 pub fn Decoder.decode(edit self, input: [u8], edit output: [u8]) -> Progress fails Damaged {
   claim never allocates
   claim never frees
+  claim never panics
+  claim terminates
+
+  // It only asks for more input or room once it has used all that it was given.
+  claim if succeeds {
+    result.consumed <= input.size and result.produced <= output.size
+  }
+
+  claim if succeeds and result.status == :needs_input { result.consumed == input.size }
+  claim if succeeds and result.status == :needs_output { result.produced == output.size }
 
   var at = Cursor {}
   status = @run(input, edit output, edit at) catch damage {
@@ -102,6 +117,11 @@ pub fn Decoder.decode(edit self, input: [u8], edit output: [u8]) -> Progress fai
 // A token's bits are dropped only once it has been carried out. So after a pause, the end or any
 // damage, the next call finds the same token.
 fn Decoder.run(edit self, input: [u8], edit output: [u8], edit at: Cursor) -> Status fails Damage {
+  require at.is_within(input, output)
+  claim at.is_within(input, output)
+  claim if succeeds and result == :needs_input { at.consumed == input.size }
+  claim if succeeds and result == :needs_output { at.produced == output.size }
+
   if not @is_past_header {
     if not @refill(header_bits, input, edit at) { return :needs_input }
     if @pending != format.to_header(@settings) { fail :wrong_header }
@@ -110,6 +130,9 @@ fn Decoder.run(edit self, input: [u8], edit output: [u8], edit at: Cursor) -> St
   }
 
   loop {
+    invariant at.is_within(input, output)
+    decreases @bits_left(input, at)
+
     if @match_left > 0 {
       count = min(Int(@match_left), output.size - at.produced)
       @copy_match(edit output[..at.produced + count], at.produced, @match_distance)
@@ -140,6 +163,10 @@ fn Decoder.run(edit self, input: [u8], edit output: [u8], edit at: Cursor) -> St
   }
 }
 
+spec fn Decoder.bits_left(self, input: [u8], at: Cursor) -> Int {
+  @pending_bits + 8 * (input.size - at.consumed)
+}
+
 // The fast path reads the pending bits again, so they have to be from the last byte of this input
 // that was consumed.
 inline fn Decoder.can_run_fast(self, input: [u8], output: [u8], at: Cursor) -> Bool {
@@ -152,10 +179,18 @@ inline fn Decoder.can_run_fast(self, input: [u8], output: [u8], at: Cursor) -> B
 // Decodes a word at a time while there's plenty of input and room. It stops before any token that
 // needs care, such as the end, damage or a match that nearly fills the output.
 fn Decoder.run_fast(edit self, input: [u8], edit output: [u8], edit at: Cursor) {
+  require @can_run_fast(input, output, at)
+  claim at.is_within(input, output)
+  claim @bits_left(input, at) <= (old self).bits_left(input, old at)
+
   settings = @settings
   (min_length, match_bits) = (settings.min_length(), format.match_bits(settings))
   var bit: Int = 8 * at.consumed - @pending_bits, produced = at.produced
   while (bit >> 3) + fast_input <= input.size and produced + fast_output <= output.size {
+    invariant 8 * at.consumed - @pending_bits <= bit <= 8 * input.size
+    invariant produced <= output.size
+    decreases 8 * input.size - bit
+
     word = load_bits(input, bit)
     run_bits = ((word & literal_flags) | after_six_literals).trailing_zeros()
     output.store_le64(produced, literal_bytes(word))
@@ -252,6 +287,8 @@ inline fn low_bits(word: u64, count: u8) -> Size { Int(word & ((u64(1) << count)
 
 // Fills output[start..], each byte with the one that's `distance` before it.
 fn Decoder.copy_match(self, edit output: [u8], start: Size, distance: Distance) {
+  require distance <= @window.size
+
   var to = start
   while to < min(distance, output.size) {
     from = @window_index(distance - to)

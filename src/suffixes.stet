@@ -9,7 +9,8 @@ const empty: i32 = -1
 // 0..alphabet_size.
 pub fn sort(text: [i32], alphabet_size: Size) -> List<i32> {
   require text.size < 1 << 31
-  decreases text.size  // Each level has at most half the symbols of the one above.
+  claim terminates
+  decreases text.size
 
   if text.is_empty() { return [] }
   var rises = List.filled(text.size, false)
@@ -24,6 +25,8 @@ pub fn sort(text: [i32], alphabet_size: Size) -> List<i32> {
 
   // Any ties are settled by sorting a shorter text, which has a symbol for each valley.
   (names, name_count) = name_valleys(text, valleys, sorted)
+
+  // allow(deep-input): each level has at most half the symbols of the one above.
   if name_count < valleys.size { sorted = sort(names, name_count).map(i => valleys[i]) }
   induce(text, rises, starts, sorted)
 }
@@ -38,8 +41,14 @@ fn bucket_starts(text: [i32], alphabet_size: Size) -> List<i32> {
 
 // This stores every position and keeps some, because a branch here would be hard to predict.
 fn only_valleys(take positions: List<i32>, rises: [Bool]) -> List<i32> {
+  claim if (old positions).first() == 0 { result.size < old positions.size }
+
   var count = 0
   for i in 0..positions.size {
+    invariant if (old positions).first() == 0 {
+      if i == 0 { positions[0] == 0 } else { count < i }
+    }
+
     at = positions[i]
     positions[count] = at
     if at > 0 { count += Int(rises[at] & (not rises[at - 1])) }
