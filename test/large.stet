@@ -1,0 +1,40 @@
+// Tunes, encodes and decodes an 8 MB image with built code. It spans many of the match finder's
+// blocks, and has the kinds of table that tend to make one slow.
+
+import random
+import tinywindow { Decoder }
+
+const section_size = 2 << 20
+
+fn image() -> List<u8> {
+  var rng = random.new(1)
+  sparse =
+    List.filled_by(section_size, _ => u8(if rng.below(200) == 0 { rng.below(256) } else { 0 }))
+  counters = List.filled_by(section_size, at => u32(at / 4 % 7000).be_bytes()[at % 4])
+  erased = List.filled(section_size, u8(0xff))
+  concat([sparse, counters, rng.bytes(section_size), erased])
+}
+
+fn decode_bytewise(stream: [u8], settings: tinywindow.Settings) -> List<u8> {
+  var decoder = Decoder(settings), data = List<u8>(), byte = [u8(0)], offset = 0
+  loop {
+    progress = decoder.decode(stream[offset..].first_items(1), edit byte)
+    offset += progress.consumed
+    data.extend(byte[..progress.produced])
+    if progress.status == :finished { return data }
+    if progress.consumed + progress.produced == 0 { panic("the decoder is stuck") }
+  }
+}
+
+fn main() {
+  data = image()
+  for limit in [300, 40_000] {
+    tuning = tinywindow.tune(data, limit)
+    stream = tinywindow.encode(data, tuning.settings)
+    if stream.size != tuning.encoded_size { panic("the tuner's size is wrong") }
+    if tinywindow.decode(stream) != data { panic("decoding it whole gave other bytes") }
+    if decode_bytewise(stream, tuning.settings) != data {
+      panic("decoding by bytes gave other bytes")
+    }
+  }
+}
