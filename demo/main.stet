@@ -8,7 +8,7 @@ const buffer_size = 16
 fn fan_table() -> List<u8> {
   List.filled_by(1024 * 64, i => {
     (temperature, load) = (i / 64, i % 64)
-    u8((temperature / 4 + load - 40).clamp(0, 255))
+    u8((temperature / 4 + load / 4 - 40).clamp(0, 255))
   })
 }
 
@@ -31,7 +31,7 @@ fn unpack(flash: [u8], settings: Settings, on_piece: fn([u8])) {
 fn main() {
   speeds = fan_table()
   Console.print("The table has {speeds.size} bytes.")
-  for limit in [60, 100, 300] {
+  for limit in [64, 300, 4096] {
     tuning = tinywindow.tune(speeds, memory_limit: limit)
     Console.print(
       "Within {limit} bytes of memory, it packs into {tuning.encoded_size} and needs {tuning.memory}."
