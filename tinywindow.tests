@@ -31,3 +31,10 @@ test "a failure reads as a sentence" {
   expect "{DecodeError.damaged(:bad_padding, 1)}"
     == "the bits after the end marker aren't zero (found at byte 1)"
 }
+
+test "the tuner tries every setting, unless it's given a list" {
+  zeros = List.filled(1000, u8(0))
+  expect tune(zeros, 300).settings == Settings { window_bits: 4, length_bits: 8 }
+  expect tune(zeros, 300, [Settings {}])
+    == Tuning { settings: Settings {}, memory: 296, encoded_size: encode(zeros).size }
+}
