@@ -11,3 +11,11 @@
 4. No stream, however damaged, crashes or hangs the decoder, and one that's cut short never passes as whole.
 5. The tuner picks the smallest result among the tried settings that fit my limit.
 6. The memory that the tuner reports is exactly what the decoder takes.
+
+## Other rules
+- When settings give equally small results, the tuner picks the one with less memory, and then the earlier candidate.
+- When no settings fit, the tuner's failure gives the least memory that would do.
+- A decoder refuses a stream that was encoded with other settings, even if its window is large enough.
+- A decoder leaves any bytes after the stream's end unconsumed, so streams can be stored back to back. The whole-stream `decode` refuses them.
+- An output of exactly the data's size is enough to reach `:finished`.
+- Once a stream has finished or failed, further calls say so again and consume nothing, until `reset`.

@@ -1,2 +1,78 @@
 # tinywindow
-A sliding-window codec for small devices. SPEC.md describes it.
+A sliding-window codec for small devices. It encodes repeats as short back-references into a tiny circular window. The decoder takes 296 bytes at the default settings, or as few as 56, and can pause at any input or output byte. A tuner finds the best settings for your data and your memory.
+
+Add it to a project with `stet add DIR local/tinywindow`, where DIR is this folder.
+
+```stet
+import local/tinywindow { Decoder }
+
+fn main() {
+  data = "red green blue ".repeat(1000)
+
+  // On the build machine, find the best settings for 300 bytes of memory, and encode.
+  tuning = tinywindow.tune(data, memory_limit: 300)
+  stream = tinywindow.encode(data, tuning.settings)
+
+  // On the device, decode in pieces of any size.
+  var decoder = Decoder(tuning.settings), output = [u8(0); 8], offset = 0, total = 0
+  loop {
+    progress = decoder.decode(stream[offset..].first_items(4), edit output)
+    offset += progress.consumed
+    total += progress.produced  // The new bytes are output[..progress.produced].
+    match progress.status {
+      :needs_input => if offset == stream.size { fail tinywindow.DecodeError.truncated }
+      :needs_output => {}
+      :finished => break
+    }
+  }
+
+  Console.print("{stream.size} bytes became {total}, in {tuning.memory} bytes of memory")
+}
+```
+demo/main.stet is a longer example. Build it with `stet build demo/main.stet -o tmp/demo`.
+
+| Call | What it does |
+|-|-|
+| `tune(sample, memory_limit)` | Tries all the settings whose decoder fits, or those in a list that you also pass. Returns the best `settings`, their exact `memory` and the sample's `encoded_size`. Fails if none fit. |
+| `encode(data, settings)` | Returns the shortest stream that the settings allow. Data with no repeats grows by at most an eighth, plus 3 bytes. |
+| `Decoder(settings)` | Makes a decoder, and allocates its window. |
+| `decoder.decode(input, edit output)` | Decodes what it can, and returns a `status` and the bytes `consumed` and `produced`. On damage it fails with `Damaged`, which has the same counts. **It may overwrite all of `output`,** and not just what it produced. |
+| `decoder.reset()` | Starts a new stream in the same memory. |
+| `settings_of(stream)` | Reads the settings from a stream's first byte. Check their `decoder_memory()` before you make a decoder for a stream from outside. |
+| `decode(stream)` | Decodes a whole stream into a list. For a stream from outside, pass `max_bytes`. |
+
+src/format.stet describes the stream. It has no checksum, so a flipped bit can give wrong bytes without a failure.
+
+## Settings and memory
+`Settings { window_bits: 8, length_bits: 4 }` is the default. `window_bits` is from 4 to 15, and `length_bits`, which sets the longest repeat, is from 1 to 8.
+
+In a native build, a decoder takes 40 bytes and its window of 2^`window_bits`. That leaves out your buffers, the allocator's bookkeeping for one block, and the stack, of which a call from C took about 600 bytes on x86-64.
+
+The encoder and the tuner are for the build machine, and take about 20 times the data's size in memory.
+
+## Speed
+bench/main.stet times the codec on its standard input. These are for 4 MB of source code, on one x86-64 core.
+
+| Job | MB/s |
+|-|-:|
+| Decoding at the default settings, in pieces of 1 byte | 65 |
+| The same, in pieces of 64 bytes | 210 |
+| The same, in pieces of 4 KB | 720 |
+| Encoding | 15 |
+| Tuning for 512 bytes, which tries 40 settings | 3.6 |
+
+## What's proved
+- `Decoder.decode` never allocates or frees, and `reset` never allocates.
+- No input can make `Decoder.decode` or `decode` panic or loop forever.
+- A decoder asks for more input only when it has consumed all that it was given, and for more room only when the output is full.
+- `decode` never returns more than `max_bytes`.
+- The tuner fails only if no candidate fits. Otherwise it picks one that fits, and by its own measure of size, none that fits is smaller, or as small with less memory. That its sizes and memory are the real ones is only tested.
+
+## What's only tested
+- Decoding returns the bytes that were encoded. The encoder and the decoder are each compared with a plain decoder that reads a bit at a time, at all 96 settings.
+- The decoded bytes are the same however input and output are divided, for whole and damaged streams alike.
+- A stream that's cut short never finishes.
+- The encoder's stream is the shortest possible, within the bound above, and the size that the tuner reported.
+- A built decoder takes exactly the reported memory. test/hosts.sh measures that at every setting, and needs a C compiler.
+
+Some indexes and sums in the encoder and the tuner are checked at run time.
