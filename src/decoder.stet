@@ -188,7 +188,6 @@ fn Decoder.run_fast(edit self, input: [u8], edit output: [u8], edit at: Cursor) 
   var bit: Int = 8 * at.consumed - @pending_bits, produced = at.produced
   while (bit >> 3) + fast_input <= input.size and produced + fast_output <= output.size {
     invariant 8 * at.consumed - @pending_bits <= bit <= 8 * input.size
-    invariant produced <= output.size
     decreases 8 * input.size - bit
 
     word = load_bits(input, bit)

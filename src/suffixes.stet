@@ -41,14 +41,11 @@ fn bucket_starts(text: [i32], alphabet_size: Size) -> List<i32> {
 
 // This stores every position and keeps some, because a branch here would be hard to predict.
 fn only_valleys(take positions: List<i32>, rises: [Bool]) -> List<i32> {
+  // Position 0 is never a valley, which is why the recursion in `sort` ends.
   claim if (old positions).first() == 0 { result.size < old positions.size }
 
   var count = 0
   for i in 0..positions.size {
-    invariant if (old positions).first() == 0 {
-      if i == 0 { positions[0] == 0 } else { count < i }
-    }
-
     at = positions[i]
     positions[count] = at
     if at > 0 { count += Int(rises[at] & (not rises[at - 1])) }

@@ -53,6 +53,8 @@ fn try_each(sample: [u8], candidates: [Settings]) -> List<Tuning> {
   for done, settings in candidates {
     invariant window_size == 0 or found == finder.longest(window_size)
     invariant trials.size == done
+
+    // So each trial so far is what it would have been without the sharing.
     invariant every i in 0..done { is_trial_of(trials[i], sample, candidates[i]) }
 
     if settings.window_size() != window_size {
