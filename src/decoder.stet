@@ -44,7 +44,8 @@ pub Damaged is Shown {
   fn text(self) -> Text { "{@damage}" }
 }
 
-// The fields are in order of size, so that there's no padding between them.
+// Everything that's kept between calls. The fields are in order of size, so that there's no padding
+// between them, and Settings.decoder_memory has to change if their total does.
 pub type Decoder {
   window: List<u8>,
   pending: u32 = 0,      // Input that's been consumed but not yet decoded, lowest bit first.
