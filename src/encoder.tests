@@ -25,6 +25,12 @@ test "so does repetitive data, at every setting" {
   }
 }
 
+test "so does data that slides through each window" {
+  settings = Settings { window_bits: u8(each(4..16)), length_bits: each(3, 8) }
+  size = 2 * settings.window_size() + 1000
+  check_encoding(samples.at_window_edge(size, size, settings.window_size()), settings)
+}
+
 test "so do runs that end near the longest match" {
   for settings in format.all_settings {
     for extra in 0..=4 {

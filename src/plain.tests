@@ -4,22 +4,43 @@
 pub fn longest_match(data: [u8], at: Int, window_size: Int, max_length: Int) -> Int {
   var longest = 0
   for distance in 1..=min(at, window_size) {
-    var end = at
-    while end < min(data.size, at + max_length) and data[end] == data[end - distance] { end += 1 }
-    longest = max(longest, end - at)
+    longest = max(longest, match_length(data, at, distance, max_length))
   }
 
   longest
+}
+
+// The same at every position. It only tries the earlier positions that have the same byte, which is
+// quick enough for the largest window if the data has many different bytes.
+pub fn longest_matches(data: [u8], window_size: Int, max_length: Int) -> List<Int> {
+  var lengths = List.filled(data.size, 0), positions = List.filled(256, List<Int>())
+  for at, byte in data {
+    for earlier in reverse positions[byte] {
+      if at - earlier > window_size { break }
+      lengths[at] = max(lengths[at], match_length(data, at, at - earlier, max_length))
+    }
+
+    positions[byte].push(at)
+  }
+
+  lengths
+}
+
+fn match_length(data: [u8], at: Int, distance: Int, max_length: Int) -> Int {
+  var end = at
+  while end < min(data.size, at + max_length) and data[end] == data[end - distance] { end += 1 }
+  end - at
 }
 
 // The size of the shortest stream, found by trying every length of match at every position.
 pub fn shortest_stream(data: [u8], window_bits: Int, length_bits: Int) -> Int {
   min_length = shortest_match(window_bits, length_bits)
   max_length = min_length + (1 << length_bits) - 2
+  longest = longest_matches(data, 1 << window_bits, max_length)
   var bits = List.filled(data.size + 1, 0)
   for at in reverse 0..data.size {
     bits[at] = 9 + bits[at + 1]
-    for length in min_length..=longest_match(data, at, 1 << window_bits, max_length) {
+    for length in min_length..=longest[at] {
       bits[at] = min(bits[at], 1 + length_bits + window_bits + bits[at + length])
     }
   }

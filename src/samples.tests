@@ -21,3 +21,25 @@ pub fn repetitive(seed: Int, size: Size) -> List<u8> {
   data.truncate(size)
   data
 }
+
+// Returns noise and repeats. Most of the repeats are from just inside or just outside this window,
+// so a window that slides a byte too early or too late gives other matches.
+pub fn at_window_edge(seed: Int, size: Size, window_size: Size) -> List<u8> {
+  var rng = random.new(seed), data = List<u8>()
+  while data.size < size {
+    data.extend(rng.bytes(1 + rng.below(12)))
+    distance = if rng.chance(0.75) {
+      window_size - 1 + rng.below(3)
+    } else {
+      1 + rng.below(window_size)
+    }
+
+    if distance > data.size { continue }
+    for _ in 0..rng.below(if rng.chance(0.03) { 400 } else { 24 }) {
+      data.push(data[data.size - distance])
+    }
+  }
+
+  data.truncate(size)
+  data
+}
