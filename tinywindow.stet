@@ -17,7 +17,7 @@ pub type Decoder = decoder.Decoder
 pub type Progress = decoder.Progress
 pub type Status = decoder.Status
 pub type Damaged = decoder.Damaged
-pub type Damage = decoder.Damage
+pub type Damage = format.Damage
 
 pub type Tuning = tuner.Tuning
 pub type TuneError = tuner.TuneError

@@ -3,7 +3,7 @@
 // A call writes straight to its output, and matches copy from there when they can. The circular
 // window holds only what earlier calls wrote, and is brought up to date as each call ends.
 
-import ./format { Settings, header_bits, literal_bits }
+import ./format { Damage, Settings, header_bits, literal_bits }
 
 // The fast path reads up to six literals from one word. These are the bits that start them, and the
 // bit after the last.
@@ -25,20 +25,8 @@ pub type Status =
 // A call read input[..consumed], and decoded output[..produced].
 pub data Progress { status: Status, consumed: Size, produced: Size }
 
-pub type Damage = wrong_header | bad_distance | bad_padding
-
 // The counts are as in Progress, so the bytes that came before the damage aren't lost.
 pub data Damaged { damage: Damage, consumed: Size, produced: Size }
-
-pub Damage is Shown {
-  fn text(self) -> Text {
-    match self {
-      :wrong_header => "the stream's first byte doesn't give the expected settings"
-      :bad_distance => "a match reaches back before the start of the data"
-      :bad_padding => "the bits after the end marker aren't zero"
-    }
-  }
-}
 
 pub Damaged is Shown {
   fn text(self) -> Text { "{@damage}" }

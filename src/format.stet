@@ -66,3 +66,15 @@ pub fn from_header(header: u8) -> Settings? {
 
 // Ordered by length_bits, and then by window_bits.
 pub const all_settings: List<Settings> = List.filled_by(256, n => u8(n)).filter_map(from_header)
+
+pub type Damage = wrong_header | bad_distance | bad_padding
+
+pub Damage is Shown {
+  fn text(self) -> Text {
+    match self {
+      :wrong_header => "the stream's first byte doesn't give the expected settings"
+      :bad_distance => "a match reaches back before the start of the data"
+      :bad_padding => "the bits after the end marker aren't zero"
+    }
+  }
+}

@@ -1,0 +1,224 @@
+// Lemmas for stepping through a stream, a token at a time.
+
+part of meaning
+
+// Whether a token starts at `bit`, and the ones before it stand for `count` bytes.
+pub spec fn is_boundary(stream: [u8], settings: Settings, bit: Int, count: Int) -> Bool {
+  opaque
+
+  claim if result { 8 <= bit <= 8 * stream.size and count >= 0 }
+
+  stop = read_tokens(stream, settings, bit, 8, [])
+  8 <= bit <= 8 * stream.size
+    and stream[0] == header(settings)
+    and stop.bit == bit
+    and stop.bytes.size == count
+}
+
+// Whether two streams have the same bits up to `limit`.
+pub spec fn have_same_bits(a: [u8], b: [u8], limit: Int) -> Bool {
+  every i in 0..limit { bit_at(a, i) == bit_at(b, i) }
+}
+
+pub proof fn same_bytes_have_same_bits(a: [u8], b: [u8], size: Int) {
+  require 0 <= size <= a.size, size <= b.size, a[..size] == b[..size]
+  claim have_same_bits(a, b, 8 * size)
+}
+
+pub proof fn same_bits_give_same_token(a: [u8], b: [u8], settings: Settings, limit: Int, bit: Int) {
+  require have_same_bits(a, b, limit), 0 <= bit, token_end(a, settings, bit) <= limit
+  claim token_at(a, settings, bit) == token_at(b, settings, bit)
+
+  unfold token_at(a, settings, bit)
+  unfold token_at(b, settings, bit)
+  low_bits.same_bits_give_same_number(a, bit, b, bit, 1)
+  if number_at(a, bit, 1) == 0 {
+    low_bits.same_bits_give_same_number(a, bit + 1, b, bit + 1, 8)
+  } else {
+    low_bits.same_bits_give_same_number(a, bit + 1, b, bit + 1, settings.length_bits)
+    if number_at(a, bit + 1, settings.length_bits) != 0 {
+      start = bit + 1 + settings.length_bits
+      low_bits.same_bits_give_same_number(a, start, b, start, settings.window_bits)
+    }
+  }
+}
+
+proof fn same_bits_read_alike(
+  a: [u8],
+  b: [u8],
+  settings: Settings,
+  limit: Int,
+  bit: Int,
+  bytes: [u8],
+) {
+  require have_same_bits(a, b, limit), 0 <= bit
+  decreases max(limit - bit, 0)
+  claim read_tokens(a, settings, limit, bit, bytes) == read_tokens(b, settings, limit, bit, bytes)
+
+  next = token_end(a, settings, bit)
+  if token_end(b, settings, bit) <= limit { same_bits_give_same_token(b, a, settings, limit, bit) }
+  if next <= limit {
+    same_bits_give_same_token(a, b, settings, limit, bit)
+    token = token_at(a, settings, bit)
+    if token is :literal(byte) {
+      same_bits_read_alike(a, b, settings, limit, next, bytes + [byte])
+    }
+
+    if token is :repeat(length, distance) and distance <= bytes.size {
+      same_bits_read_alike(a, b, settings, limit, next, with_repeat(bytes, length, distance))
+    }
+  }
+}
+
+// Reading up to `pause` and then on to `limit` is the same as reading straight there.
+proof fn reading_resumes(
+  stream: [u8],
+  settings: Settings,
+  pause: Int,
+  limit: Int,
+  bit: Int,
+  bytes: [u8],
+) {
+  require pause <= limit
+  decreases max(pause - bit, 0)
+
+  stop = read_tokens(stream, settings, pause, bit, bytes)
+  claim read_tokens(stream, settings, limit, stop.bit, stop.bytes)
+    == read_tokens(stream, settings, limit, bit, bytes)
+
+  next = token_end(stream, settings, bit)
+  if next <= pause {
+    token = token_at(stream, settings, bit)
+    if token is :literal(byte) {
+      reading_resumes(stream, settings, pause, limit, next, bytes + [byte])
+    }
+
+    if token is :repeat(length, distance) and distance <= bytes.size {
+      reading_resumes(stream, settings, pause, limit, next, with_repeat(bytes, length, distance))
+    }
+  }
+}
+
+// Whether the token at `bit` can't be added to `count` bytes.
+pub spec fn is_last(stream: [u8], settings: Settings, limit: Int, bit: Int, count: Int) -> Bool {
+  token = token_at(stream, settings, bit)
+  token_end(stream, settings, bit) > limit
+    or token is :end
+    or (token is :repeat(_, distance) and distance > count)
+}
+
+proof fn reading_stops(stream: [u8], settings: Settings, limit: Int, bit: Int, bytes: [u8]) {
+  decreases max(limit - bit, 0)
+
+  stop = read_tokens(stream, settings, limit, bit, bytes)
+  claim is_last(stream, settings, limit, stop.bit, stop.bytes.size)
+
+  next = token_end(stream, settings, bit)
+  if next <= limit {
+    token = token_at(stream, settings, bit)
+    if token is :literal(byte) { reading_stops(stream, settings, limit, next, bytes + [byte]) }
+    if token is :repeat(length, distance) and distance <= bytes.size {
+      reading_stops(stream, settings, limit, next, with_repeat(bytes, length, distance))
+    }
+  }
+}
+
+pub proof fn boundary_after_header(stream: [u8], settings: Settings) {
+  require stream.size > 0, stream[0] == header(settings)
+  claim is_boundary(stream, settings, 8, 0)
+
+  unfold is_boundary(stream, settings, 8, 0)
+}
+
+// The whole stream's bytes start with those before any boundary.
+proof fn boundary_starts_outcome(stream: [u8], settings: Settings, bit: Int, count: Int) {
+  require is_boundary(stream, settings, bit, count)
+
+  data = outcome(stream, settings).bytes
+  claim count <= data.size and data[..count] == read_tokens(stream, settings, bit, 8, []).bytes
+
+  unfold is_boundary(stream, settings, bit, count)
+  unfold outcome(stream, settings)
+  reading_resumes(stream, settings, bit, 8 * stream.size, 8, [])
+}
+
+pub proof fn boundary_after_literal(stream: [u8], settings: Settings, bit: Int, count: Int) {
+  require is_boundary(stream, settings, bit, count), bit + 9 <= 8 * stream.size
+  require token_at(stream, settings, bit) is :literal(_)
+
+  data = outcome(stream, settings).bytes
+  claim is_boundary(stream, settings, bit + 9, count + 1)
+  claim count < data.size and token_at(stream, settings, bit) == :literal(data[count])
+
+  unfold is_boundary(stream, settings, bit, count)
+  unfold is_boundary(stream, settings, bit + 9, count + 1)
+  reading_resumes(stream, settings, bit, bit + 9, 8, [])
+  bytes = read_tokens(stream, settings, bit, 8, []).bytes
+  if token_at(stream, settings, bit) is :literal(byte) {
+    prove read_tokens(stream, settings, bit + 9, bit + 9, bytes + [byte])
+      == Stop { bit: bit + 9, bytes: bytes + [byte] }
+    prove read_tokens(stream, settings, bit + 9, bit, bytes)
+      == Stop { bit: bit + 9, bytes: bytes + [byte] }
+  }
+
+  boundary_starts_outcome(stream, settings, bit + 9, count + 1)
+}
+
+pub proof fn boundary_after_repeat(
+  stream: [u8],
+  settings: Settings,
+  bit: Int,
+  count: Int,
+  length: Int,
+  distance: Int,
+) {
+  next = token_end(stream, settings, bit)
+
+  require is_boundary(stream, settings, bit, count), next <= 8 * stream.size
+  require token_at(stream, settings, bit) == :repeat(length, distance), distance <= count
+
+  claim is_boundary(stream, settings, next, count + length)
+  claim repeats(outcome(stream, settings).bytes, count, count + length, distance)
+
+  unfold is_boundary(stream, settings, bit, count)
+  unfold is_boundary(stream, settings, next, count + length)
+  reading_resumes(stream, settings, bit, next, 8, [])
+  before = read_tokens(stream, settings, bit, 8, []).bytes
+  bytes = with_repeat(before, length, distance)
+  prove read_tokens(stream, settings, next, next, bytes) == Stop { bit: next, bytes }
+  prove read_tokens(stream, settings, next, bit, before) == Stop { bit: next, bytes }
+  boundary_starts_outcome(stream, settings, next, count + length)
+}
+
+// The token at the last boundary decides how the stream ends.
+pub proof fn last_boundary(stream: [u8], settings: Settings, bit: Int, count: Int) {
+  require is_boundary(stream, settings, bit, count)
+  require is_last(stream, settings, 8 * stream.size, bit, count)
+
+  whole = outcome(stream, settings)
+  claim whole.bytes.size == count and whole.ending == ending_at(stream, settings, bit)
+  claim whole.size == min((token_end(stream, settings, bit) + 7) / 8, stream.size)
+
+  unfold is_boundary(stream, settings, bit, count)
+  unfold outcome(stream, settings)
+  reading_resumes(stream, settings, bit, 8 * stream.size, 8, [])
+  stop = read_tokens(stream, settings, bit, 8, [])
+  prove read_tokens(stream, settings, 8 * stream.size, bit, stop.bytes) == stop
+}
+
+// A boundary and the bytes before it don't depend on any later bit.
+pub proof fn same_bits_keep_boundary(a: [u8], b: [u8], settings: Settings, bit: Int, count: Int) {
+  require is_boundary(a, settings, bit, count), have_same_bits(a, b, bit), bit <= 8 * b.size
+  claim is_boundary(b, settings, bit, count)
+  claim count <= outcome(a, settings).bytes.size and count <= outcome(b, settings).bytes.size
+  claim outcome(a, settings).bytes[..count] == outcome(b, settings).bytes[..count]
+
+  unfold is_boundary(a, settings, bit, count)
+  unfold is_boundary(b, settings, bit, count)
+  low_bits.same_bits_give_same_number(a, 0, b, 0, 8)
+  low_bits.byte_is_number(a, 0)
+  low_bits.byte_is_number(b, 0)
+  same_bits_read_alike(a, b, settings, bit, 8, [])
+  boundary_starts_outcome(a, settings, bit, count)
+  boundary_starts_outcome(b, settings, bit, count)
+}
