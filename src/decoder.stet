@@ -3,7 +3,10 @@
 // A call writes straight to its output, and matches copy from there when they can. The circular
 // window holds only what earlier calls wrote, and is brought up to date as each call ends.
 
+part proofs/window
+
 import ./format { Damage, Settings, header_bits, literal_bits }
+import ./meaning { repeats }
 
 // The fast path reads up to six literals from one word. These are the bits that start them, and the
 // bit after the last.
@@ -32,9 +35,11 @@ pub Damaged is Shown {
   fn text(self) -> Text { "{@damage}" }
 }
 
+pub type Decoder { machine: Machine }
+
 // Everything that's kept between calls. The fields are in order of size, so that there's no padding
 // between them, and Settings.decoder_memory has to change if their total does.
-pub type Decoder {
+type Machine {
   window: List<u8>,
   pending: u32 = 0,      // Input that's been consumed but not yet decoded, lowest bit first.
   window_next: u16 = 0,  // Where the window's next byte goes.
@@ -63,15 +68,14 @@ fn Cursor.is_within(self, input: [u8], output: [u8]) -> Bool {
 // Makes a decoder for streams that were encoded with these settings. Its window is the only memory
 // that it ever allocates.
 pub fn Decoder.new(settings: Settings = Settings {}) -> Decoder {
-  Decoder { window: List.filled(settings.window_size(), u8(0)), settings }
+  Decoder { machine: Machine { window: List.filled(settings.window_size(), u8(0)), settings } }
 }
 
 // Gets ready for a new stream with the same settings.
 pub fn Decoder.reset(edit self) {
   claim never allocates
 
-  (@pending, @pending_bits, @is_past_header) = (0, 0, false)
-  (@window_filled, @match_left) = (0, 0)
+  @machine.reset()
 }
 
 // Decodes until the input runs out, the output is full or the stream ends. Either may have any
@@ -94,18 +98,23 @@ pub fn Decoder.decode(edit self, input: [u8], edit output: [u8]) -> Progress fai
   claim if succeeds and result.status == :needs_output { result.produced == output.size }
 
   var at = Cursor {}
-  status = @run(input, edit output, edit at) catch damage {
-    @remember(output[..at.produced])
+  status = @machine.run(input, edit output, edit at) catch damage {
+    @machine.remember(output[..at.produced])
     fail Damaged { damage, consumed: at.consumed, produced: at.produced }
   }
 
-  @remember(output[..at.produced])
+  @machine.remember(output[..at.produced])
   Progress { status, consumed: at.consumed, produced: at.produced }
+}
+
+fn Machine.reset(edit self) {
+  (@pending, @pending_bits, @is_past_header) = (0, 0, false)
+  (@window_filled, @match_left) = (0, 0)
 }
 
 // A token's bits are dropped only once it has been carried out. So after a pause, the end or any
 // damage, the next call finds the same token.
-fn Decoder.run(edit self, input: [u8], edit output: [u8], edit at: Cursor) -> Status fails Damage {
+fn Machine.run(edit self, input: [u8], edit output: [u8], edit at: Cursor) -> Status fails Damage {
   require at.is_within(input, output)
   claim at.is_within(input, output)
   claim if succeeds and result == :needs_input { at.consumed == input.size }
@@ -152,13 +161,13 @@ fn Decoder.run(edit self, input: [u8], edit output: [u8], edit at: Cursor) -> St
   }
 }
 
-spec fn Decoder.bits_left(self, input: [u8], at: Cursor) -> Int {
+spec fn Machine.bits_left(self, input: [u8], at: Cursor) -> Int {
   @pending_bits + 8 * (input.size - at.consumed)
 }
 
 // The fast path reads the pending bits again, so they have to be from the last byte of this input
 // that was consumed.
-inline fn Decoder.can_run_fast(self, input: [u8], output: [u8], at: Cursor) -> Bool {
+inline fn Machine.can_run_fast(self, input: [u8], output: [u8], at: Cursor) -> Bool {
   at.consumed + fast_input <= input.size
     and at.produced + fast_output <= output.size
     and at.consumed > 0
@@ -167,7 +176,7 @@ inline fn Decoder.can_run_fast(self, input: [u8], output: [u8], at: Cursor) -> B
 
 // Decodes a word at a time while there's plenty of input and room. It stops before any token that
 // needs care, such as the end, damage or a match that nearly fills the output.
-fn Decoder.run_fast(edit self, input: [u8], edit output: [u8], edit at: Cursor) {
+fn Machine.run_fast(edit self, input: [u8], edit output: [u8], edit at: Cursor) {
   require @can_run_fast(input, output, at)
   claim at.is_within(input, output)
   claim @bits_left(input, at) <= (old self).bits_left(input, old at)
@@ -220,8 +229,16 @@ inline fn literal_bytes(word: u64) -> u64 {
 
 // Writes a match from earlier in the output, and may spoil up to copy_size bytes after `end`.
 inline fn copy_loosely(edit output: [u8], start: Size, end: Size, distance: Distance) {
+  proved require distance <= start <= end and end + copy_size <= output.size
+  claim output[..start] == (old output)[..start] and repeats(output, start, end, distance)
+
+  spec wanted = meaning.with_repeat(output[..start], end - start, distance)
   var to = start, gap = Int(distance)
   while to < end {
+    invariant distance <= gap <= to - start + distance
+    invariant every i in 0..min(to, end) { output[i] == wanted[i] }
+    invariant repeats(wanted, start + gap - distance, end, gap)
+
     output.copy16(to - gap, to)
 
     // Only `gap` of those bytes are right if the copy overlapped. But then the pattern has been
@@ -232,7 +249,7 @@ inline fn copy_loosely(edit output: [u8], start: Size, end: Size, distance: Dist
 }
 
 // Consumes only the bytes that the next token needs. Returns none if the input ends first.
-inline fn Decoder.peek_token(edit self, input: [u8], edit at: Cursor) -> Token? {
+inline fn Machine.peek_token(edit self, input: [u8], edit at: Cursor) -> Token? {
   if not @refill(1, input, edit at) { return none }
   if @pending & 1 == 0 {
     if not @refill(literal_bits, input, edit at) { return none }
@@ -247,7 +264,7 @@ inline fn Decoder.peek_token(edit self, input: [u8], edit at: Cursor) -> Token? 
 }
 
 // Consumes bytes until `bits` bits are pending. Returns false if the input ends first.
-inline fn Decoder.refill(edit self, bits: Size, input: [u8], edit at: Cursor) -> Bool {
+inline fn Machine.refill(edit self, bits: Size, input: [u8], edit at: Cursor) -> Bool {
   while @pending_bits < bits {
     byte = input.get(at.consumed) else return false
     @pending |= u32(byte) << @pending_bits
@@ -258,7 +275,7 @@ inline fn Decoder.refill(edit self, bits: Size, input: [u8], edit at: Cursor) ->
   true
 }
 
-inline fn Decoder.drop_bits(edit self, bits: Size) {
+inline fn Machine.drop_bits(edit self, bits: Size) {
   @pending >>= bits
   @pending_bits -= u8(bits)
 }
@@ -274,27 +291,45 @@ inline fn distance_of(token: u64, settings: Settings) -> Distance {
 inline fn low_bits(word: u64, count: u8) -> Size { Int(word & ((u64(1) << count) - 1)) }
 
 // Fills output[start..], each byte with the one that's `distance` before it.
-fn Decoder.copy_match(self, edit output: [u8], start: Size, distance: Distance) {
+fn Machine.copy_match(self, edit output: [u8], start: Size, distance: Distance) {
   require distance <= @window.size
+  claim every i in 0..min(start, output.size) { output[i] == (old output)[i] }
+  claim every i in start..output.size { output[i] == @byte_before(output, i, distance) }
 
   var to = start
   while to < min(distance, output.size) {
+    invariant to == start or start <= to <= min(distance, output.size)
+    invariant every i in 0..min(start, output.size) { output[i] == (old output)[i] }
+    invariant every i in start..to { output[i] == @recalled(distance - i) }
+
     from = @window_index(distance - to)
     count = min(min(distance, output.size) - to, @window.size - from)
     output[to..to + count].copy_from(@window[from..from + count])
     to += count
   }
 
-  for i in to..output.size { output[i] = output[i - distance] }
+  for i in to..output.size {
+    invariant every k in 0..min(start, output.size) { output[k] == (old output)[k] }
+    invariant every k in start..min(i, output.size) {
+      output[k] == @byte_before(output, k, distance)
+    }
+
+    output[i] = output[i - distance]
+  }
 }
 
 // Where the window has the byte that came `back` bytes before this call's output.
-inline fn Decoder.window_index(self, back: Size) -> Size {
+inline fn Machine.window_index(self, back: Size) -> Size {
   if back <= @window_next { @window_next - back } else { @window_next - back + @window.size }
 }
 
 // Adds a call's output to the window.
-fn Decoder.remember(edit self, written: [u8]) {
+fn Machine.remember(edit self, written: [u8]) {
+  claim @window_filled == min(old @window_filled + written.size, @window.size)
+  claim every back in 1..=@window.size {
+    @recalled(back) == (old self).byte_before(written, written.size, back)
+  }
+
   kept = written.last_items(@window.size)
   before_wrap = min(kept.size, @window.size - @window_next)
   @window[@window_next..@window_next + before_wrap].copy_from(kept[..before_wrap])

@@ -80,7 +80,7 @@ spec fn read_tokens(stream: [u8], settings: Settings, limit: Int, bit: Int, byte
 }
 
 // Adds `length` bytes, each a copy of the one that's `distance` before it.
-spec fn with_repeat(bytes: [u8], length: Int, distance: Int) -> [u8] {
+pub spec fn with_repeat(bytes: [u8], length: Int, distance: Int) -> [u8] {
   require 0 <= length, 1 <= distance <= bytes.size
   decreases length
   claim result.size == bytes.size + length and bytes.is_prefix_of(result)
