@@ -43,16 +43,16 @@ type Machine {
   window: List<u8>,
   pending: u32 = 0,      // Input that's been consumed but not yet decoded, lowest bit first.
   window_next: u16 = 0,  // Where the window's next byte goes.
-  window_filled: u16 = 0,
   match_distance: Distance = 1,
   match_left: u16 = 0,  // The bytes of the current match that haven't been written yet.
   pending_bits: u8 = 0,
   is_past_header: Bool = false,
+  // Whether the window has been filled, and window_next has started over.
+  has_wrapped: Bool = false,
   settings: Settings,
 }
   where window.size == settings.window_size()
     and window_next < window.size
-    and window_filled <= window.size
     and match_distance <= window.size
 
 type Distance = u16 where it >= 1
@@ -109,7 +109,7 @@ pub fn Decoder.decode(edit self, input: [u8], edit output: [u8]) -> Progress fai
 
 fn Machine.reset(edit self) {
   (@pending, @pending_bits, @is_past_header) = (0, 0, false)
-  (@window_filled, @match_left) = (0, 0)
+  (@window_next, @has_wrapped, @match_left) = (0, false, 0)
 }
 
 // A token's bits are dropped only once it has been carried out. So after a pause, the end or any
@@ -149,7 +149,7 @@ fn Machine.run(edit self, input: [u8], edit output: [u8], edit at: Cursor) -> St
         @drop_bits(literal_bits)
       }
       :repeat(length, distance) => {
-        if distance > @window_filled + at.produced { fail :bad_distance }
+        if distance > @window_filled() + at.produced { fail :bad_distance }
         (@match_left, @match_distance) = (length, distance)
         @drop_bits(format.match_bits(@settings))
       }
@@ -202,7 +202,7 @@ fn Machine.run_fast(edit self, input: [u8], edit output: [u8], edit at: Cursor) 
     if code == 0 or end + copy_size > output.size { break }
     if distance <= produced {
       copy_loosely(edit output, produced, end, distance)
-    } else if distance <= @window_filled + produced {
+    } else if distance <= @window_filled() + produced {
       @copy_match(edit output[..end], produced, distance)
     } else {
       break
@@ -318,6 +318,11 @@ fn Machine.copy_match(self, edit output: [u8], start: Size, distance: Distance) 
   }
 }
 
+// How many of the window's bytes are from this stream.
+inline fn Machine.window_filled(self) -> Size {
+  if @has_wrapped { @window.size } else { @window_next }
+}
+
 // Where the window has the byte that came `back` bytes before this call's output.
 inline fn Machine.window_index(self, back: Size) -> Size {
   if back <= @window_next { @window_next - back } else { @window_next - back + @window.size }
@@ -325,7 +330,7 @@ inline fn Machine.window_index(self, back: Size) -> Size {
 
 // Adds a call's output to the window.
 fn Machine.remember(edit self, written: [u8]) {
-  claim @window_filled == min(old @window_filled + written.size, @window.size)
+  claim @window_filled() == min((old self).window_filled() + written.size, @window.size)
   claim every back in 1..=@window.size {
     @recalled(back) == (old self).byte_before(written, written.size, back)
   }
@@ -338,7 +343,6 @@ fn Machine.remember(edit self, written: [u8]) {
   } else {
     @window_next = u16(kept.size - before_wrap)
     @window[..@window_next].copy_from(kept[before_wrap..])
+    @has_wrapped = true
   }
-
-  @window_filled = u16(min(@window_filled + kept.size, @window.size))
 }
