@@ -7,6 +7,7 @@ import system
 import ./src/decoder
 import ./src/encoder
 import ./src/format
+import ./src/meaning
 import ./src/tuner
 
 pub type Settings = format.Settings
@@ -18,6 +19,10 @@ pub type Progress = decoder.Progress
 pub type Status = decoder.Status
 pub type Damaged = decoder.Damaged
 pub type Damage = format.Damage
+
+// These are only for claims.
+pub type Outcome = meaning.Outcome
+pub type Ending = meaning.Ending
 
 pub type Tuning = tuner.Tuning
 pub type TuneError = tuner.TuneError

@@ -3,10 +3,11 @@
 // A call writes straight to its output, and matches copy from there when they can. The circular
 // window holds only what earlier calls wrote, and is brought up to date as each call ends.
 
-part proofs/window
+part proofs/decoder, proofs/pending, proofs/window
 
+import cursor/low_bits as bit_stream
 import ./format { Damage, Settings, header_bits, literal_bits }
-import ./meaning { repeats }
+import ./meaning { is_boundary, outcome, repeats, token_at, token_end }
 
 // The fast path reads up to six literals from one word. These are the bits that start them, and the
 // bit after the last.
@@ -36,6 +37,16 @@ pub Damaged is Shown {
 }
 
 pub type Decoder { machine: Machine }
+  claim @machine.is_between_calls()
+
+// For claims, a decoder records all that it has consumed and produced since its stream began.
+spec data History { consumed: List<u8> = [], produced: List<u8> = [] }
+
+pub spec fn Decoder.all_consumed(self) -> [u8] { @machine.history.consumed }
+
+pub spec fn Decoder.all_produced(self) -> [u8] { @machine.history.produced }
+
+pub spec fn Decoder.settings(self) -> Settings { @machine.settings }
 
 // Everything that's kept between calls. The fields are in order of size, so that there's no padding
 // between them, and Settings.decoder_memory has to change if their total does.
@@ -50,6 +61,7 @@ type Machine {
   // Whether the window has been filled, and window_next has started over.
   has_wrapped: Bool = false,
   settings: Settings,
+  history: ProofOnly<History> = proof_only(History {}),  // This takes one byte.
 }
   where window.size == settings.window_size()
     and window_next < window.size
@@ -68,12 +80,17 @@ fn Cursor.is_within(self, input: [u8], output: [u8]) -> Bool {
 // Makes a decoder for streams that were encoded with these settings. Its window is the only memory
 // that it ever allocates.
 pub fn Decoder.new(settings: Settings = Settings {}) -> Decoder {
+  claim result.settings() == settings
+    and result.all_consumed() == []
+    and result.all_produced() == []
+
   Decoder { machine: Machine { window: List.filled(settings.window_size(), u8(0)), settings } }
 }
 
 // Gets ready for a new stream with the same settings.
 pub fn Decoder.reset(edit self) {
   claim never allocates
+  claim @settings() == (old self).settings() and @all_consumed() == [] and @all_produced() == []
 
   @machine.reset()
 }
@@ -84,10 +101,14 @@ pub fn Decoder.reset(edit self) {
 // All of `output` may be used as scratch space, so only output[..produced] means anything
 // afterward. Once a stream has finished or failed, later calls say so again, until `reset`.
 pub fn Decoder.decode(edit self, input: [u8], edit output: [u8]) -> Progress fails Damaged {
+  // What the stream means as far as this input goes, however earlier calls divided it.
+  spec whole = outcome((old self).all_consumed() + input, (old self).settings())
+
   claim never allocates
   claim never frees
   claim never panics
   claim terminates
+  claim @settings() == (old self).settings()
 
   // It only asks for more input or room once it has used all that it was given.
   claim if succeeds {
@@ -97,31 +118,110 @@ pub fn Decoder.decode(edit self, input: [u8], edit output: [u8]) -> Progress fai
   claim if succeeds and result.status == :needs_input { result.consumed == input.size }
   claim if succeeds and result.status == :needs_output { result.produced == output.size }
 
+  // The two records are of what the caller was told, and what's really in its buffers.
+  claim output.size == (old output).size
+  claim if succeeds {
+    @has_added(old self, input, result.consumed, output, result.produced)
+  }
+
+  claim if fails e { @has_added(old self, input, e.consumed, output, e.produced) }
+
+  // Its bytes are the stream's. Unless it needs room for another, it has produced all of them, and
+  // has stopped where the stream does, for the same reason.
+  claim @all_produced().is_prefix_of(whole.bytes)
+  claim if fails e { whole == @outcome_so_far(:damaged(e.damage)) }
+  claim if succeeds {
+    match result.status {
+      :needs_input => whole == @outcome_so_far(:truncated)
+      :needs_output => @all_produced().size < whole.bytes.size
+      :finished => whole == @outcome_so_far(:finished)
+    }
+  }
+
+  proof @machine.starts_partway(input, output)
   var at = Cursor {}
   status = @machine.run(input, edit output, edit at) catch damage {
-    @machine.remember(output[..at.produced])
+    @machine.end_call(input, output, at)
     fail Damaged { damage, consumed: at.consumed, produced: at.produced }
   }
 
-  @machine.remember(output[..at.produced])
+  @machine.end_call(input, output, at)
   Progress { status, consumed: at.consumed, produced: at.produced }
+}
+
+// Whether this decoder's records are those of `before`, and then the start of each buffer.
+pub spec fn Decoder.has_added(
+  self,
+  before: Decoder,
+  input: [u8],
+  consumed: Int,
+  output: [u8],
+  produced: Int,
+) -> Bool {
+  0 <= consumed <= input.size
+    and 0 <= produced <= output.size
+    and @all_consumed() == before.all_consumed() + input[..consumed]
+    and @all_produced() == before.all_produced() + output[..produced]
+}
+
+pub spec fn Decoder.outcome_so_far(self, ending: meaning.Ending) -> meaning.Outcome {
+  meaning.Outcome { bytes: @all_produced(), ending, size: @all_consumed().size }
+}
+
+// Adds a call's output to the window, and both of its buffers to the history.
+inline fn Machine.end_call(edit self, input: [u8], output: [u8], at: Cursor) {
+  spec stream = (old self).stream(input)
+
+  proved require @is_partway(input, output, at)
+  proved require @history.produced.is_prefix_of(@data(input))
+  claim @history.consumed == old @history.consumed + input[..at.consumed]
+  claim @history.produced == old @history.produced + output[..at.produced]
+  claim @history.produced.is_prefix_of((old self).data(input))
+  claim @is_between_calls()
+
+  @remember(output[..at.produced])
+  @history = proof_only(
+    History {
+      consumed: @history.consumed + input[..at.consumed],
+      produced: @history.produced + output[..at.produced],
+    }
+  )
+
+  prove @history.produced.is_prefix_of((old self).data(input))
+  prove @remembers(@history.produced, @history.produced.size)
+  proof @only_depends_on_consumed(
+    stream, @history.consumed, @history.consumed.size, @history.produced,
+  )
 }
 
 fn Machine.reset(edit self) {
   (@pending, @pending_bits, @is_past_header) = (0, 0, false)
   (@window_next, @has_wrapped, @match_left) = (0, false, 0)
+  @history = proof_only(History {})
 }
 
 // A token's bits are dropped only once it has been carried out. So after a pause, the end or any
 // damage, the next call finds the same token.
 fn Machine.run(edit self, input: [u8], edit output: [u8], edit at: Cursor) -> Status fails Damage {
   require at.is_within(input, output)
+  proved require @is_partway(input, output, at)
   claim at.is_within(input, output)
+  claim @is_partway(input, output, at)
   claim if succeeds and result == :needs_input { at.consumed == input.size }
   claim if succeeds and result == :needs_output { at.produced == output.size }
+  claim if fails damage { @ends_at(input, at, :damaged(damage)) }
+  claim if succeeds {
+    match result {
+      :needs_input => @ends_at(input, at, :truncated)
+      :needs_output => @produced(at) < @data(input).size
+      :finished => @ends_at(input, at, :finished)
+    }
+  }
 
   if not @is_past_header {
+    proof meaning.header_decides(@stream(input), @settings)
     if not @refill(header_bits, input, edit at) { return :needs_input }
+    proof pending_is_header(@pending, @stream(input))
     if @pending != format.to_header(@settings) { fail :wrong_header }
     @drop_bits(header_bits)
     @is_past_header = true
@@ -129,18 +229,37 @@ fn Machine.run(edit self, input: [u8], edit output: [u8], edit at: Cursor) -> St
 
   loop {
     invariant at.is_within(input, output)
+    invariant @is_past_header and @is_partway(input, output, at)
     decreases @bits_left(input, at)
 
     if @match_left > 0 {
       count = min(Int(@match_left), output.size - at.produced)
       @copy_match(edit output[..at.produced + count], at.produced, @match_distance)
+      proof @copy_gives_data(
+        @data(input),
+        @history.produced.size,
+        output[..at.produced + count],
+        at.produced,
+        @match_distance,
+      )
+
       at.produced += count
       @match_left -= u16(count)
       if @match_left > 0 { return :needs_output }
     }
 
+    prove @is_partway(input, output, at)
     if @can_run_fast(input, output, at) { @run_fast(input, edit output, edit at) }
+
+    spec (bit, count) = (@bit(@consumed(at)), @produced(at))
+    proof meaning.step_from(@stream(input), @settings, bit, count)
     token = @peek_token(input, edit at) else return :needs_input
+    prove (token_end(@stream(input), @settings, bit) + 7) / 8 == @consumed(at)
+    proof {
+      width = token_end(@stream(input), @settings, bit) - bit
+      shift_drops_pending(@pending, @pending_bits, @stream(input), bit, width)
+    }
+
     match token {
       :literal(byte) => {
         if at.produced == output.size { return :needs_output }
@@ -149,6 +268,7 @@ fn Machine.run(edit self, input: [u8], edit output: [u8], edit at: Cursor) -> St
         @drop_bits(literal_bits)
       }
       :repeat(length, distance) => {
+        prove (distance > @window_filled() + at.produced) == (distance > count)
         if distance > @window_filled() + at.produced { fail :bad_distance }
         (@match_left, @match_distance) = (length, distance)
         @drop_bits(format.match_bits(@settings))
@@ -178,21 +298,34 @@ inline fn Machine.can_run_fast(self, input: [u8], output: [u8], at: Cursor) -> B
 // needs care, such as the end, damage or a match that nearly fills the output.
 fn Machine.run_fast(edit self, input: [u8], edit output: [u8], edit at: Cursor) {
   require @can_run_fast(input, output, at)
+  proved require @is_past_header and @match_left == 0 and @is_partway(input, output, at)
   claim at.is_within(input, output)
   claim @bits_left(input, at) <= (old self).bits_left(input, old at)
+  claim @is_partway(input, output, at)
 
   settings = @settings
   (min_length, match_bits) = (settings.min_length(), format.match_bits(settings))
+  spec (stream, data) = (@stream(input), @data(input))
+  spec (first_bit, offset) = (8 * @history.consumed.size, @history.produced.size)
   var bit: Int = 8 * at.consumed - @pending_bits, produced = at.produced
   while (bit >> 3) + fast_input <= input.size and produced + fast_output <= output.size {
     invariant 8 * at.consumed - @pending_bits <= bit <= 8 * input.size
+    invariant is_boundary(stream, settings, first_bit + bit, offset + produced)
+    invariant starts_with_data(output, produced, data, offset)
     decreases 8 * input.size - bit
 
     word = load_bits(input, bit)
     run_bits = ((word & literal_flags) | after_six_literals).trailing_zeros()
+    proof {
+      loaded_bits_match(@history, input, bit)
+      step_over_literals(word, stream, settings, first_bit + bit, offset + produced)
+    }
+
     output.store_le64(produced, literal_bytes(word))
+    prove every k in 0..8 { output[produced + k] == byte_of(literal_bytes(word), k) }
     produced += run_bits / literal_bits
     bit += run_bits
+    prove starts_with_data(output, produced, data, offset)
 
     token = load_bits(input, bit)
     if token & 1 == 0 { continue }
@@ -200,6 +333,12 @@ fn Machine.run_fast(edit self, input: [u8], edit output: [u8], edit at: Cursor) 
     distance = distance_of(token, settings)
     end = produced + min_length + code - 1
     if code == 0 or end + copy_size > output.size { break }
+    proof {
+      loaded_bits_match(@history, input, bit)
+      word_gives_token(token, 57, stream, settings, first_bit + bit)
+      meaning.step_from(stream, settings, first_bit + bit, offset + produced)
+    }
+
     if distance <= produced {
       copy_loosely(edit output, produced, end, distance)
     } else if distance <= @window_filled() + produced {
@@ -208,6 +347,7 @@ fn Machine.run_fast(edit self, input: [u8], edit output: [u8], edit at: Cursor) 
       break
     }
 
+    proof @copy_gives_data(data, offset, output[..end], produced, distance)
     produced = end
     bit += match_bits
   }
@@ -215,6 +355,7 @@ fn Machine.run_fast(edit self, input: [u8], edit output: [u8], edit at: Cursor) 
   at = Cursor { consumed: bit.ceil_div(8), produced }
   @pending_bits = u8(8 * at.consumed - bit)
   @pending = u32(input[at.consumed - 1]) >> (8 - @pending_bits)
+  proof rest_of_byte_is_pending(stream, @consumed(at) - 1, @pending_bits)
 }
 
 // Returns at least 57 bits of the input.
@@ -250,23 +391,56 @@ inline fn copy_loosely(edit output: [u8], start: Size, end: Size, distance: Dist
 
 // Consumes only the bytes that the next token needs. Returns none if the input ends first.
 inline fn Machine.peek_token(edit self, input: [u8], edit at: Cursor) -> Token? {
+  spec bit = (old self).bit((old self).consumed(old at))
+  spec end = token_end((old self).stream(input), old @settings, bit)
+
+  proved require at.consumed <= input.size
+  proved require @has_pending(@stream(input), @consumed(at))
+  proved require 8 * @consumed(at) < end + 8
+  claim at.consumed <= input.size and at.produced == old at.produced
+  claim @has_pending(@stream(input), @consumed(at))
+  claim @bit(@consumed(at)) == bit and 8 * @consumed(at) < end + 8
+  claim if result is some(token) {
+    token.is_same(token_at(@stream(input), @settings, bit)) and end <= bit + @pending_bits
+  } else {
+    at.consumed == input.size and end > bit + @pending_bits
+  }
+
   if not @refill(1, input, edit at) { return none }
+  proof word_gives_token(@pending, @pending_bits, @stream(input), @settings, bit)
   if @pending & 1 == 0 {
     if not @refill(literal_bits, input, edit at) { return none }
+    proof word_gives_token(@pending, @pending_bits, @stream(input), @settings, bit)
     return :literal(u8.wrap(@pending >> 1))
   }
 
   if not @refill(format.end_bits(@settings), input, edit at) { return none }
+  proof word_gives_token(@pending, @pending_bits, @stream(input), @settings, bit)
   code = length_code(@pending, @settings)
   if code == 0 { return :end }
   if not @refill(format.match_bits(@settings), input, edit at) { return none }
+  proof word_gives_token(@pending, @pending_bits, @stream(input), @settings, bit)
   :repeat(u16(@settings.min_length() + code - 1), distance_of(@pending, @settings))
 }
 
 // Consumes bytes until `bits` bits are pending. Returns false if the input ends first.
 inline fn Machine.refill(edit self, bits: Size, input: [u8], edit at: Cursor) -> Bool {
+  proved require bits <= 24 and at.consumed <= input.size
+  proved require @has_pending(@stream(input), @consumed(at))
+  claim old at.consumed <= at.consumed <= input.size and at.produced == old at.produced
+  claim @has_pending(@stream(input), @consumed(at))
+  claim @bit(at.consumed) == (old self).bit(old at.consumed)
+  claim at.consumed == old at.consumed or @pending_bits < bits + 8
+  claim result == (@pending_bits >= bits) and (result or at.consumed == input.size)
+
   while @pending_bits < bits {
+    invariant old at.consumed <= at.consumed <= input.size
+    invariant @has_pending(@stream(input), @consumed(at))
+    invariant @bit(at.consumed) == (old self).bit(old at.consumed)
+    invariant at.consumed == old at.consumed or @pending_bits < bits + 8
+
     byte = input.get(at.consumed) else return false
+    proof byte_extends_pending(@pending, @pending_bits, @stream(input), @consumed(at))
     @pending |= u32(byte) << @pending_bits
     @pending_bits += 8
     at.consumed += 1

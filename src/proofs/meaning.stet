@@ -123,13 +123,6 @@ proof fn reading_stops(stream: [u8], settings: Settings, limit: Int, bit: Int, b
   }
 }
 
-pub proof fn boundary_after_header(stream: [u8], settings: Settings) {
-  require stream.size > 0, stream[0] == header(settings)
-  claim is_boundary(stream, settings, 8, 0)
-
-  unfold is_boundary(stream, settings, 8, 0)
-}
-
 // The whole stream's bytes start with those before any boundary.
 proof fn boundary_starts_outcome(stream: [u8], settings: Settings, bit: Int, count: Int) {
   require is_boundary(stream, settings, bit, count)
@@ -142,7 +135,7 @@ proof fn boundary_starts_outcome(stream: [u8], settings: Settings, bit: Int, cou
   reading_resumes(stream, settings, bit, 8 * stream.size, 8, [])
 }
 
-pub proof fn boundary_after_literal(stream: [u8], settings: Settings, bit: Int, count: Int) {
+proof fn boundary_after_literal(stream: [u8], settings: Settings, bit: Int, count: Int) {
   require is_boundary(stream, settings, bit, count), bit + 9 <= 8 * stream.size
   require token_at(stream, settings, bit) is :literal(_)
 
@@ -164,7 +157,7 @@ pub proof fn boundary_after_literal(stream: [u8], settings: Settings, bit: Int, 
   boundary_starts_outcome(stream, settings, bit + 9, count + 1)
 }
 
-pub proof fn boundary_after_repeat(
+proof fn boundary_after_repeat(
   stream: [u8],
   settings: Settings,
   bit: Int,
@@ -191,7 +184,7 @@ pub proof fn boundary_after_repeat(
 }
 
 // The token at the last boundary decides how the stream ends.
-pub proof fn last_boundary(stream: [u8], settings: Settings, bit: Int, count: Int) {
+proof fn last_boundary(stream: [u8], settings: Settings, bit: Int, count: Int) {
   require is_boundary(stream, settings, bit, count)
   require is_last(stream, settings, 8 * stream.size, bit, count)
 
@@ -221,4 +214,48 @@ pub proof fn same_bits_keep_boundary(a: [u8], b: [u8], settings: Settings, bit: 
   same_bits_read_alike(a, b, settings, bit, 8, [])
   boundary_starts_outcome(a, settings, bit, count)
   boundary_starts_outcome(b, settings, bit, count)
+}
+
+// All that a reader can find in the first byte.
+pub proof fn header_decides(stream: [u8], settings: Settings) {
+  claim if stream.size == 0 {
+    outcome(stream, settings) == Outcome { bytes: [], ending: :truncated, size: 0 }
+  } else if stream[0] != header(settings) {
+    outcome(stream, settings) == Outcome { bytes: [], ending: :damaged(:wrong_header), size: 1 }
+  } else {
+    is_boundary(stream, settings, 8, 0)
+  }
+
+  unfold outcome(stream, settings)
+  unfold is_boundary(stream, settings, 8, 0)
+}
+
+// All that it can find at a boundary.
+pub proof fn step_from(stream: [u8], settings: Settings, bit: Int, count: Int) {
+  require is_boundary(stream, settings, bit, count)
+
+  whole = outcome(stream, settings)
+  next = token_end(stream, settings, bit)
+  claim if is_last(stream, settings, 8 * stream.size, bit, count) {
+    whole.bytes.size == count
+      and whole.ending == ending_at(stream, settings, bit)
+      and whole.size == min((next + 7) / 8, stream.size)
+  } else {
+    match token_at(stream, settings, bit) {
+      :literal(byte) => is_boundary(stream, settings, next, count + 1)
+        and count < whole.bytes.size
+        and whole.bytes[count] == byte
+      :repeat(length, distance) => is_boundary(stream, settings, next, count + length)
+        and repeats(whole.bytes, count, count + length, distance)
+      :end => false
+    }
+  }
+
+  if is_last(stream, settings, 8 * stream.size, bit, count) {
+    last_boundary(stream, settings, bit, count)
+  } else if token_at(stream, settings, bit) is :repeat(length, distance) {
+    boundary_after_repeat(stream, settings, bit, count, length, distance)
+  } else {
+    boundary_after_literal(stream, settings, bit, count)
+  }
 }
