@@ -69,16 +69,38 @@ pub DecodeError is Shown {
 // Decodes a whole stream into a new list. Where memory is short, use a Decoder.
 pub fn decode(stream: [u8], max_bytes: Size = system.default_decode_limit) -> List<u8>
     fails DecodeError {
+  // If the first byte isn't a header, it's wrong for any settings.
+  spec whole = meaning.outcome(stream, settings_of(stream) else Settings {})
+
   claim never panics
   claim terminates
   claim if succeeds { result.size <= max_bytes }
 
+  // It accepts exactly the whole streams within the limit, and returns the bytes they stand for.
+  claim succeeds
+    == (whole.ending == :finished and whole.size == stream.size and whole.bytes.size <= max_bytes)
+  claim if succeeds { result == whole.bytes }
+
+  // What a failure says is true.
+  claim if fails e {
+    match e {
+      :truncated => whole.ending == :truncated
+      :damaged(damage, offset) => whole.ending == :damaged(damage) and offset == whole.size - 1
+      :trailing_bytes(offset) => whole.ending == :finished and offset == whole.size
+      :too_large(limit) => limit == max_bytes and whole.bytes.size > max_bytes
+    }
+  }
+
+  proof meaning.header_decides(stream, settings_of(stream) else Settings {})
   if stream.is_empty() { fail :truncated }
   var state = Decoder(settings_of(stream) else fail :damaged(:wrong_header, 0))
   var data = List<u8>(), buffer = [u8(0); 16_384], consumed = 0
   loop {
+    invariant state.settings() == settings_of(stream) and 0 <= consumed <= stream.size
+    invariant state.all_consumed() == stream[..consumed] and state.all_produced() == data
     decreases max_bytes - data.size
 
+    prove state.all_consumed() + stream[consumed..] == stream
     progress = state.decode(stream[consumed..], edit buffer) catch e {
       fail :damaged(e.damage, consumed + e.consumed - 1)
     }
