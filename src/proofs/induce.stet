@@ -2,16 +2,6 @@
 
 part of suffixes
 
-// Where a list has this position, or -1.
-spec fn index_in(positions: [i32], at: Int) -> Int {
-  opaque
-
-  claim -1 <= result < positions.size and (result < 0 or positions[result] == at)
-  claim result >= 0 or every i in 0..positions.size { positions[i] != at }
-
-  positions.find_where(each => each == at) else -1
-}
-
 // Whether the list has each valley once, and nothing else.
 spec fn lists_valleys(text: [i32], valleys: [i32]) -> Bool {
   (every i in 0..valleys.size {
