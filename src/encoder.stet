@@ -1,7 +1,10 @@
 // Chooses between literals and matches, and writes them out.
 
+part proofs/shortest
+
 import ./format { Settings, header_bits, literal_bits }
-import ./matches { Finder, Match }
+import ./matches { Finder, Match, are_longest }
+import ./meaning { repeats }
 
 // A power of two that exceeds format.longest_match, which is as far ahead as a plan has to look.
 const cost_ring_size = 512
@@ -9,10 +12,19 @@ const cost_ring_size = 512
 // For each position, whether the cheapest way to encode the rest starts with its longest match.
 data Plan { uses_match: List<Bool>, stream_size: Size }
 
+// The size of the shortest stream for this data, as `no_stream_is_shorter` proves.
+pub spec fn shortest_size(data: [u8], settings: Settings) -> Int {
+  opaque
+
+  claim 0 <= result <= data.size + data.size / 8 + 3
+
+  (header_bits + fewest_bits(data, settings, 0) + format.end_bits(settings) + 7) / 8
+}
+
 // Returns a stream that's as short as any that these settings allow.
 pub fn encode(data: [u8], settings: Settings) -> List<u8> {
   found = Finder(data).longest(settings.window_size())
-  plan = cheapest_plan(found, settings)
+  plan = cheapest_plan(found, settings, proof_only(data))
   var writer = BitWriter {}
   writer.stream.reserve(plan.stream_size)
   writer.write(format.to_header(settings), header_bits)
@@ -34,14 +46,21 @@ pub fn encode(data: [u8], settings: Settings) -> List<u8> {
 }
 
 // The size of the stream that `encode` would write, given the matches in the settings' window.
-pub fn stream_size(found: [Match], settings: Settings) -> Size {
-  cheapest_plan(found, settings).stream_size
+pub fn stream_size(found: [Match], settings: Settings, data: ProofOnly<List<u8>>) -> Size {
+  proved require are_longest(found, data, settings.window_size())
+  claim result == shortest_size(data, settings)
+
+  cheapest_plan(found, settings, data).stream_size
 }
 
 // Works back from the end. Every match costs the same, and min_length is chosen so that encoding
 // fewer bytes never costs more. So a match is never worth cutting short, and each position has only
 // two choices.
-fn cheapest_plan(found: [Match], settings: Settings) -> Plan {
+fn cheapest_plan(found: [Match], settings: Settings, data: ProofOnly<List<u8>>) -> Plan {
+  proved require are_longest(found, data, settings.window_size())
+  claim result.stream_size == shortest_size(data, settings) and result.uses_match.size == data.size
+  claim every at in 0..data.size { is_best_choice(data, settings, at, result.uses_match[at]) }
+
   (min_length, max_length) = (settings.min_length(), settings.max_length())
   match_bits = format.match_bits(settings)
   var uses_match = List.filled(found.size, false)
@@ -49,6 +68,20 @@ fn cheapest_plan(found: [Match], settings: Settings) -> Plan {
   // The bits that it takes to encode everything from a position on.
   var costs = [0; cost_ring_size], cost = 0
   for at, longest in reverse found {
+    invariant cost == fewest_bits(data, settings, at)
+    invariant every later in at..at + cost_ring_size {
+      costs[later % cost_ring_size] == fewest_bits(data, settings, later)
+    }
+
+    invariant every later in at..data.size {
+      is_best_choice(data, settings, later, uses_match[later])
+    }
+
+    proof {
+      match_is_longest_token(data, settings, at, longest)
+      unfold fewest_bits(data, settings, at)
+    }
+
     length = min(Int(longest.length), max_length)
     by_match = match_bits + costs[(at + length) % cost_ring_size]
     by_literal = literal_bits + cost
@@ -56,8 +89,10 @@ fn cheapest_plan(found: [Match], settings: Settings) -> Plan {
     cost = if is_match_better { by_match } else { by_literal }
     costs[at % cost_ring_size] = cost
     uses_match[at] = is_match_better
+    proof unfold is_best_choice(data, settings, at, is_match_better)
   }
 
+  proof unfold shortest_size(data, settings)
   Plan { uses_match, stream_size: (header_bits + cost + format.end_bits(settings)).ceil_div(8) }
 }
 

@@ -41,5 +41,6 @@ test "so do runs that end near the longest match" {
 
 test "a literal is written where the first match would spoil a better one" {
   // The ending could be "ab" and "cdef", but "a" and "bcdef" is four bits shorter.
-  expect not cheapest_plan(Finder("ab.bcdef;abcdef").longest(256), Settings {}).uses_match[9]
+  finder = Finder("ab.bcdef;abcdef")
+  expect not cheapest_plan(finder.longest(256), Settings {}, finder.data).uses_match[9]
 }

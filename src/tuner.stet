@@ -1,6 +1,6 @@
 // Tries settings on sample data, and picks the best that fit a memory limit.
 
-import ./encoder
+import ./encoder { shortest_size }
 import ./format { Settings }
 import ./matches { Finder, Match }
 
@@ -31,7 +31,8 @@ pub fn tune(sample: [u8], memory_limit: Int, candidates: [Settings]) -> Tuning f
   claim if succeeds {
     every other in candidates {
       if other.decoder_memory() <= memory_limit {
-        (result.encoded_size, result.memory) <= (size_with(sample, other), other.decoder_memory())
+        (result.encoded_size, result.memory)
+          <= (shortest_size(sample, other), other.decoder_memory())
       }
     }
   }
@@ -51,7 +52,7 @@ fn try_each(sample: [u8], candidates: [Settings]) -> List<Tuning> {
   finder = Finder(sample)
   var trials = List<Tuning>(), found = List<Match>(), window_size = 0
   for done, settings in candidates {
-    invariant window_size == 0 or found == finder.longest(window_size)
+    invariant window_size == 0 or matches.are_longest(found, sample, window_size)
     invariant trials.size == done
 
     // So each trial so far is what it would have been without the sharing.
@@ -62,19 +63,15 @@ fn try_each(sample: [u8], candidates: [Settings]) -> List<Tuning> {
       found = finder.longest(window_size)
     }
 
-    encoded_size = encoder.stream_size(found, settings)
+    encoded_size = encoder.stream_size(found, settings, proof_only(sample))
     trials.push(Tuning { settings, memory: settings.decoder_memory(), encoded_size })
   }
 
   trials
 }
 
-spec fn size_with(sample: [u8], settings: Settings) -> Int {
-  encoder.stream_size(Finder(sample).longest(settings.window_size()), settings)
-}
-
 spec fn is_trial_of(trial: Tuning, sample: [u8], settings: Settings) -> Bool {
   trial.settings == settings
     and trial.memory == settings.decoder_memory()
-    and trial.encoded_size == size_with(sample, settings)
+    and trial.encoded_size == shortest_size(sample, settings)
 }
