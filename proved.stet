@@ -1,5 +1,6 @@
 // Rules about several calls, proved of the functions that callers import. Nothing runs this code.
 
+import ./src/encoder
 import ./src/meaning { outcome }
 import ./tinywindow { Damage, Decoder, Settings }
 
@@ -82,5 +83,64 @@ pub proof fn cut_short_never_finishes(decoder: Decoder, stream: [u8], size: Size
   meaning.more_input_only_adds(stream[..size], stream, decoder.settings())
   if size < whole.consumed {
     meaning.cut_short_is_truncated(stream, decoder.settings(), size)
+  }
+}
+
+// I get back exactly the bytes that I encoded.
+pub proof fn decoding_undoes_encoding(data: [u8], settings: Settings, max_bytes: Size) {
+  require data.size <= max_bytes
+
+  stream = tinywindow.encode(data, settings)
+  claim tinywindow.settings_of(stream) == settings
+  claim tinywindow.decode(stream, max_bytes) == data
+
+  meaning.header_decides(stream, settings)
+}
+
+// That's so in any pieces too. Whatever is stored after the stream is left unconsumed.
+pub proof fn decoding_in_pieces_undoes_encoding(
+  decoder: Decoder,
+  data: [u8],
+  stored: [u8],
+  pieces: [Piece],
+) {
+  stream = tinywindow.encode(data, decoder.settings())
+  claim if stream.is_prefix_of(stored) {
+    decoded = decode_in_pieces(decoder, stored, pieces)
+    decoded.bytes == data and decoded.stop == :finished and decoded.consumed == stream.size
+  }
+
+  if stream.is_prefix_of(stored) {
+    meaning.more_input_only_adds(stream, stored, decoder.settings())
+  }
+}
+
+// If `decode` accepts a stream, it calls any shorter start of that stream truncated.
+pub proof fn decode_refuses_cut_stream(stream: [u8], size: Size, max_bytes: Size) {
+  require size < stream.size
+  claim if tinywindow.decode(stream, max_bytes) succeeds {
+    tinywindow.decode(stream[..size], max_bytes) fails :truncated
+  }
+
+  settings = tinywindow.settings_of(stream) else Settings {}
+  meaning.more_input_only_adds(stream[..size], stream, settings)
+  meaning.header_decides(stream[..size], Settings {})
+  if size < outcome(stream, settings).size {
+    meaning.cut_short_is_truncated(stream, settings, size)
+  }
+}
+
+// No stream that decodes to some data is shorter than the one that `encode` writes with its
+// settings.
+pub proof fn encoding_is_shortest(stream: [u8], max_bytes: Size) {
+  claim if tinywindow.decode(stream, max_bytes) returns data {
+    tinywindow.settings_of(stream) is some(settings)
+      and tinywindow.encode(data, settings).size <= stream.size
+  }
+
+  settings = tinywindow.settings_of(stream) else Settings {}
+  meaning.header_decides(stream, settings)
+  if tinywindow.decode(stream, max_bytes) returns data {
+    encoder.no_stream_is_shorter(stream, settings, data)
   }
 }

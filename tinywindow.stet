@@ -40,7 +40,11 @@ pub fn tune(sample: [u8], memory_limit: Int, candidates: [Settings] = all_settin
 // Compresses data into the shortest stream that these settings allow.
 pub fn encode(data: [u8], settings: Settings = Settings {}) -> List<u8> {
   // Even data with no repeats grows by only a bit for each byte, the header and the end marker.
-  tested claim result.size <= data.size + data.size / 8 + 3
+  claim result.size <= data.size + data.size / 8 + 3
+
+  // The stream stands for the data, and no stream that does is shorter.
+  claim meaning.spells(result, settings, data)
+  claim result.size == encoder.shortest_size(data, settings)
 
   encoder.encode(data, settings)
 }

@@ -1,10 +1,11 @@
 // Chooses between literals and matches, and writes them out.
 
-part proofs/shortest
+part proofs/shortest, proofs/writer
 
+import cursor/low_bits { bit_at }
 import ./format { Settings, header_bits, literal_bits }
 import ./matches { Finder, Match, are_longest }
-import ./meaning { repeats }
+import ./meaning { have_same_bits, repeats }
 
 // A power of two that exceeds format.longest_match, which is as far ahead as a plan has to look.
 const cost_ring_size = 512
@@ -23,26 +24,59 @@ pub spec fn shortest_size(data: [u8], settings: Settings) -> Int {
 
 // Returns a stream that's as short as any that these settings allow.
 pub fn encode(data: [u8], settings: Settings) -> List<u8> {
+  claim meaning.spells(result, settings, data)
+  claim result.size == shortest_size(data, settings)
+
   found = Finder(data).longest(settings.window_size())
   plan = cheapest_plan(found, settings, proof_only(data))
   var writer = BitWriter {}
   writer.stream.reserve(plan.stream_size)
   writer.write(format.to_header(settings), header_bits)
+  proof header_spells_nothing(writer.bytes(), settings, data)
 
   var at = 0
   while at < data.size {
+    invariant writer.is_tidy()
+      and spells_start(writer.bytes(), settings, writer.position(), data, at)
+    invariant writer.position() + fewest_bits(data, settings, at)
+      == header_bits + fewest_bits(data, settings, 0)
+    decreases data.size - at
+
+    spec (before, bit) = (writer.bytes(), writer.position())
+    proof unfold is_best_choice(data, settings, at, plan.uses_match[at])
     if plan.uses_match[at] {
-      length = min(Int(found[at].length), settings.max_length())
-      writer.write(match_token(length, found[at].distance, settings), format.match_bits(settings))
+      proof match_is_longest_token(data, settings, at, found[at])
+      (length, distance) = (min(Int(found[at].length), settings.max_length()), found[at].distance)
+      token = match_token(length, distance, settings)
+      writer.write(token, format.match_bits(settings))
+      proof match_spells_repeat(
+        before,
+        writer.bytes(),
+        settings,
+        bit,
+        data,
+        at,
+        token,
+        length,
+        distance,
+      )
       at += length
     } else {
       writer.write(u64(data[at]) << 1, literal_bits)
+      proof literal_spells_byte(before, writer.bytes(), settings, bit, data, at)
       at += 1
     }
   }
 
+  spec (before, bit) = (writer.bytes(), writer.position())
   writer.write(1, format.end_bits(settings))
-  writer.finish()
+  stream = writer.finish()
+  proof {
+    end_spells_all(before, stream, settings, bit, data)
+    unfold shortest_size(data, settings)
+  }
+
+  stream
 }
 
 // The size of the stream that `encode` would write, given the matches in the settings' window.
@@ -97,6 +131,10 @@ fn cheapest_plan(found: [Match], settings: Settings, data: ProofOnly<List<u8>>) 
 }
 
 fn match_token(length: Size, distance: Size, settings: Settings) -> u64 {
+  require settings.min_length() <= length <= settings.max_length()
+  require 1 <= distance <= settings.window_size()
+  claim is_match_token(result, length, distance, settings)
+
   length_code = u64(length - settings.min_length() + 1)
   1 | (length_code << 1) | (u64(distance - 1) << (1 + settings.length_bits))
 }
@@ -105,17 +143,39 @@ data BitWriter { stream: List<u8> = [], pending: u64 = 0, pending_bits: Size = 0
 
 inline fn BitWriter.write(edit self, token: u64, bits: Size) {
   require bits <= 32
+  proved require @is_tidy() and token >> bits == 0
+  claim @is_tidy() and @position() == (old self).position() + bits
+  claim have_same_bits((old self).bytes(), @bytes(), (old self).position())
+  claim low_bits.word_matches(token, @bytes(), (old self).position(), 0, bits)
 
+  proof token_joins_pending(@stream, @pending, @pending_bits, token, bits)
   @pending |= token << @pending_bits
   @pending_bits += bits
   if @pending_bits >= 32 {
     @stream.put_le32(u32.wrap(@pending))
+    proof flush_keeps_bits(old @stream, @pending, @stream, 4)
     @pending >>= 32
     @pending_bits -= 32
   }
 }
 
 fn BitWriter.finish(take self) -> List<u8> {
-  for shift in 0..@pending_bits by 8 { @stream.push(u8.wrap(@pending >> shift)) }
+  proved require @is_tidy()
+  claim result.size == (@position() + 7) / 8 and have_same_bits(@bytes(), result, 8 * result.size)
+  claim every i in @position()..8 * result.size { bit_at(result, i) == 0 }
+
+  spec start = @stream
+  for i in 0..@pending_bits.ceil_div(8) {
+    invariant @stream.size == start.size + i and start.is_prefix_of(@stream)
+    invariant every k in 0..i { @stream[start.size + k] == byte_of(@pending, k) }
+
+    @stream.push(u8.wrap(@pending >> (8 * i)))
+  }
+
+  proof {
+    flush_keeps_bits(start, @pending, @stream, @stream.size - start.size)
+    word_follows_stream(start, @pending)
+  }
+
   @stream
 }

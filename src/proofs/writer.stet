@@ -1,0 +1,176 @@
+// Why the bits that the encoder writes stand for its data.
+
+part of encoder
+
+spec fn BitWriter.position(self) -> Int { 8 * @stream.size + @pending_bits }
+
+// All that has been written, followed by zeros.
+spec fn BitWriter.bytes(self) -> [u8] { with_word(@stream, @pending) }
+
+spec fn BitWriter.is_tidy(self) -> Bool { @pending_bits < 32 and @pending >> @pending_bits == 0 }
+
+spec fn with_word(stream: [u8], word: u64) -> [u8] {
+  opaque
+
+  claim result.size == stream.size + 8
+
+  stream + range_list(0, 8).map(k => byte_of(word, k % 8))
+}
+
+proof fn word_follows_stream(stream: [u8], word: u64) {
+  claim every i in 0..8 * stream.size + 64 {
+    bit_at(with_word(stream, word), i) == low_bits.written_bit(stream, stream.size, word, i)
+  }
+
+  unfold with_word(stream, word)
+  low_bits.same_bytes_match(word, with_word(stream, word), stream.size)
+  meaning.same_bytes_have_same_bits(stream, with_word(stream, word), stream.size)
+  prove every i in 8 * stream.size..8 * stream.size + 64 {
+    bit_at(with_word(stream, word), i) == Int(has_bit(word, i - 8 * stream.size))
+  }
+}
+
+proof fn token_joins_pending(stream: [u8], word: u64, count: Int, token: u64, bits: Int) {
+  require 0 <= count < 32, word >> count == 0, 0 <= bits <= 32, token >> bits == 0
+
+  longer = word | (token <<% count)
+  claim longer >> (count + bits) == 0 and (token << count) < 1 << 63
+  claim have_same_bits(with_word(stream, word), with_word(stream, longer), 8 * stream.size + count)
+  claim low_bits.word_matches(token, with_word(stream, longer), 8 * stream.size + count, 0, bits)
+
+  word_follows_stream(stream, word)
+  word_follows_stream(stream, longer)
+  prove every i in 0..count { has_bit(longer, i) == has_bit(word, i) }
+  prove every i in 0..32 { has_bit(longer, count + i) == has_bit(token, i) }
+}
+
+// Moving the word's lowest bytes to the stream changes no bit.
+proof fn flush_keeps_bits(stream: [u8], word: u64, longer: [u8], moved: Int) {
+  require 0 <= moved <= 4, longer.size == stream.size + moved, stream.is_prefix_of(longer)
+  require every k in 0..moved { longer[stream.size + k] == byte_of(word, k) }
+
+  (before, after) = (with_word(stream, word), with_word(longer, word >> (8 * moved)))
+  claim have_same_bits(before, after, 8 * stream.size + 64)
+  claim have_same_bits(before, longer, 8 * longer.size)
+
+  unfold with_word(stream, word)
+  unfold with_word(longer, word >> (8 * moved))
+  prove every k in moved..8 { byte_of(word >> (8 * moved), k - moved) == byte_of(word, k) }
+  prove every i in stream.size..stream.size + 8 { before[i] == after[i] }
+  meaning.same_bytes_have_same_bits(before, after, stream.size + 8)
+  meaning.same_bytes_have_same_bits(before, longer, longer.size)
+}
+
+// Whether the stream's header and tokens, up to `bit`, stand for data[..count].
+spec fn spells_start(stream: [u8], settings: Settings, bit: Int, data: [u8], count: Int) -> Bool {
+  meaning.is_boundary(stream, settings, bit, count)
+    and count <= data.size
+    and data[..count].is_prefix_of(meaning.outcome(stream, settings).bytes)
+}
+
+proof fn header_spells_nothing(stream: [u8], settings: Settings, data: [u8]) {
+  require stream.size > 0, low_bits.word_matches(format.to_header(settings), stream, 0, 0, 8)
+  claim spells_start(stream, settings, 8, data, 0)
+
+  low_bits.field_is_number(format.to_header(settings), stream, 0, 0, 8)
+  low_bits.byte_is_number(stream, 0)
+  meaning.header_decides(stream, settings)
+}
+
+proof fn literal_spells_byte(
+  before: [u8],
+  after: [u8],
+  settings: Settings,
+  bit: Int,
+  data: [u8],
+  at: Int,
+) {
+  require spells_start(before, settings, bit, data, at), have_same_bits(before, after, bit)
+  require at < data.size, bit + literal_bits <= 8 * after.size
+
+  token = u64(data[at]) << 1
+
+  require low_bits.word_matches(u64(token), after, bit, 0, literal_bits)
+
+  claim spells_start(after, settings, bit + literal_bits, data, at + 1)
+
+  meaning.same_bits_keep_boundary(before, after, settings, bit, at)
+  low_bits.field_is_number(u64(token), after, bit, 0, 1)
+  low_bits.field_is_number(u64(token), after, bit, 1, 8)
+  unfold meaning.token_at(after, settings, bit)
+  prove meaning.token_at(after, settings, bit) == :literal(data[at])
+  meaning.step_from(after, settings, bit, at)
+}
+
+// Whether the word has the three fields of this match.
+spec fn is_match_token(token: u64, length: Int, distance: Int, settings: Settings) -> Bool {
+  token & 1 == 1
+    and (token >> 1) & low_bits.low_mask(settings.length_bits) == length - settings.min_length() + 1
+    and (token >> (1 + settings.length_bits)) & low_bits.low_mask(settings.window_bits)
+      == distance - 1
+    and token >> format.match_bits(settings) == 0
+}
+
+proof fn match_spells_repeat(
+  before: [u8],
+  after: [u8],
+  settings: Settings,
+  bit: Int,
+  data: [u8],
+  at: Int,
+  token: u64,
+  length: Int,
+  distance: Int,
+) {
+  width = format.match_bits(settings)
+
+  require spells_start(before, settings, bit, data, at), have_same_bits(before, after, bit)
+  require length >= settings.min_length(), repeats(data, at, at + length, distance)
+  require is_match_token(token, length, distance, settings)
+  require bit + width <= 8 * after.size, low_bits.word_matches(token, after, bit, 0, width)
+
+  claim spells_start(after, settings, bit + width, data, at + length)
+
+  meaning.same_bits_keep_boundary(before, after, settings, bit, at)
+  low_bits.field_is_number(token, after, bit, 0, 1)
+  low_bits.field_is_number(token, after, bit, 1, settings.length_bits)
+  low_bits.field_is_number(token, after, bit, 1 + settings.length_bits, settings.window_bits)
+  unfold meaning.token_at(after, settings, bit)
+  prove meaning.token_at(after, settings, bit) == :repeat(length, distance)
+  meaning.step_from(after, settings, bit, at)
+  same_repeat_gives_same_bytes(
+    data,
+    meaning.outcome(after, settings).bytes,
+    at,
+    at + length,
+    distance,
+  )
+}
+
+proof fn same_repeat_gives_same_bytes(a: [u8], b: [u8], start: Int, end: Int, distance: Int) {
+  require start <= end, repeats(a, start, end, distance), repeats(b, start, end, distance)
+  require a[..start] == b[..start]
+  claim a[..end] == b[..end]
+
+  prove every i in 0..end { a[i] == b[i] }
+}
+
+// The end marker is a 1, and then zeros to the end of a byte.
+proof fn end_spells_all(before: [u8], stream: [u8], settings: Settings, bit: Int, data: [u8]) {
+  end = bit + format.end_bits(settings)
+
+  require spells_start(before, settings, bit, data, data.size), have_same_bits(before, stream, bit)
+  require stream.size == (end + 7) / 8,
+    low_bits.word_matches(1, stream, bit, 0, format.end_bits(settings))
+  require every i in end..8 * stream.size { bit_at(stream, i) == 0 }
+
+  claim meaning.spells(stream, settings, data)
+
+  meaning.same_bits_keep_boundary(before, stream, settings, bit, data.size)
+  low_bits.field_is_number(1, stream, bit, 0, 1)
+  low_bits.field_is_number(1, stream, bit, 1, settings.length_bits)
+  low_bits.field_is_number(0, stream, end, 0, 8 * stream.size - end)
+  unfold meaning.token_at(stream, settings, bit)
+  prove meaning.token_at(stream, settings, bit) == :end
+  meaning.step_from(stream, settings, bit, data.size)
+}
