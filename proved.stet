@@ -24,6 +24,7 @@ spec fn Decoded.is_outcome(self, whole: meaning.Outcome) -> Bool {
 pub fn decode_in_pieces(take decoder: Decoder, stream: [u8], pieces: [Piece]) -> Decoded {
   spec whole = outcome(stream, (old decoder).settings())
 
+  claim never panics
   claim terminates
   claim result.is_outcome(whole)
 

@@ -3,6 +3,9 @@
 
 pub module
 
+// Every index, shift and sum in the package has to be proved safe.
+must not panic
+
 import system
 import ./src/decoder
 import ./src/encoder
@@ -34,11 +37,15 @@ pub const all_settings: List<Settings> = format.all_settings
 // encodes the sample smallest. A tie goes to less memory, and then to the earlier candidate.
 pub fn tune(sample: [u8], memory_limit: Int, candidates: [Settings] = all_settings) -> Tuning
     fails TuneError {
+  claim terminates
+
   tuner.tune(sample, memory_limit, candidates)
 }
 
 // Compresses data into the shortest stream that these settings allow.
 pub fn encode(data: [u8], settings: Settings = Settings {}) -> List<u8> {
+  claim terminates
+
   // Even data with no repeats grows by only a bit for each byte, the header and the end marker.
   claim result.size <= data.size + data.size / 8 + 3
 

@@ -205,6 +205,7 @@ fn Machine.reset(edit self) {
 fn Machine.run(edit self, input: [u8], edit output: [u8], edit at: Cursor) -> Status fails Damage {
   require at.is_within(input, output)
   proved require @is_partway(input, output, at)
+  claim terminates
   claim at.is_within(input, output)
   claim @is_partway(input, output, at)
   claim if succeeds and result == :needs_input { at.consumed == input.size }
@@ -299,6 +300,7 @@ inline fn Machine.can_run_fast(self, input: [u8], output: [u8], at: Cursor) -> B
 fn Machine.run_fast(edit self, input: [u8], edit output: [u8], edit at: Cursor) {
   require @can_run_fast(input, output, at)
   proved require @is_past_header and @match_left == 0 and @is_partway(input, output, at)
+  claim terminates
   claim at.is_within(input, output)
   claim @bits_left(input, at) <= (old self).bits_left(input, old at)
   claim @is_partway(input, output, at)

@@ -92,7 +92,7 @@ pub fn stream_size(found: [Match], settings: Settings, data: ProofOnly<List<u8>>
 // two choices.
 fn cheapest_plan(found: [Match], settings: Settings, data: ProofOnly<List<u8>>) -> Plan {
   proved require are_longest(found, data, settings.window_size())
-  claim result.stream_size == shortest_size(data, settings) and result.uses_match.size == data.size
+  claim result.stream_size == shortest_size(data, settings) and result.uses_match.size == found.size
   claim every at in 0..data.size { is_best_choice(data, settings, at, result.uses_match[at]) }
 
   (min_length, max_length) = (settings.min_length(), settings.max_length())

@@ -35,8 +35,8 @@ pub spec fn are_longest(found: [Match], data: [u8], window_size: Int) -> Bool {
     and every at in 0..data.size { found[at].is_longest(data, at, window_size) }
 }
 
-pub type Finder { blocks: List<Block>, pub readonly data: ProofOnly<List<u8>> }
-  claim @blocks.size == @data.size.ceil_div(block_size)
+pub type Finder { blocks: List<Block>, size: Size, pub readonly data: ProofOnly<List<u8>> }
+  claim @size == @data.size and @blocks.size == @data.size.ceil_div(block_size)
   claim every i in 0..@blocks.size { @blocks[i].is_part_of(@data, i * block_size) }
 
 // The block's own positions are start..end in `text`. `order` gives the position that has each
@@ -50,6 +50,7 @@ pub fn Finder.new(data: [u8]) -> Finder {
 
   Finder {
     blocks: List.filled_by(data.size.ceil_div(block_size), i => Block(data, i * block_size)),
+    size: data.size,
     data: proof_only(data),
   }
 }
@@ -60,7 +61,7 @@ pub fn Finder.longest(self, window_size: Size) -> List<Match> {
   claim are_longest(result, @data, window_size)
 
   var found = List<Match>()
-  found.reserve(@blocks.sum(block => block.end - block.start))
+  found.reserve(@size)
   for i, block in @blocks {
     invariant found.size == min(i * block_size, @data.size)
     invariant every at in 0..found.size { found[at].is_longest(@data, at, window_size) }

@@ -43,13 +43,14 @@ pub spec fn lists_all(positions: [i32], size: Int) -> Bool {
 }
 
 // Returns where each suffix starts, from the least suffix to the greatest. Each symbol has to be in
-// 0..alphabet_size.
-pub fn sort(text: [i32], alphabet_size: Size) -> List<i32> {
-  require text.size < 1 << 31
+// 0..alphabet_size. Each level of the recursion has at most half the symbols of the one above, and
+// `size_bits` counts that down, so that its depth has a proved limit.
+pub fn sort(text: [i32], alphabet_size: Size, size_bits: Size = 31) -> List<i32> {
+  require size_bits <= 31 and text.size < 1 << size_bits
   proved require fits_alphabet(text, alphabet_size) and alphabet_size < 1 << 31
   claim terminates
   claim lists_all(result, text.size) and is_in_order(text, result)
-  decreases text.size
+  decreases size_bits
 
   if text.is_empty() { return [] }
   rises = find_rises(text)
@@ -70,8 +71,7 @@ pub fn sort(text: [i32], alphabet_size: Size) -> List<i32> {
   // Any ties are settled by sorting a shorter text, which has a symbol for each valley.
   (names, name_count) = name_valleys(text, valleys, sorted)
   if name_count < valleys.size {
-    // allow(deep-input): each level has at most half the symbols of the one above.
-    name_order = sort(names, name_count)
+    name_order = sort(names, name_count, size_bits - 1)
     sorted = name_order.map(i => valleys[i])
     proof sorted_names_sort_valleys(text, valleys, names, name_order, sorted)
   }
@@ -130,7 +130,7 @@ fn only_valleys(take positions: List<i32>, rises: [Bool], text: ProofOnly<List<i
   proved require lists_all(positions, text.size) and are_rises(text, rises)
   claim lists_valleys(text, result) and keeps_order(old positions, result)
 
-  // Position 0 is never a valley, which is why the recursion in `sort` ends.
+  // Position 0 is never a valley.
   claim if (old positions).first() == 0 { result.size < old positions.size }
 
   spec all = positions
