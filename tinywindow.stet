@@ -38,6 +38,33 @@ pub const all_settings: List<Settings> = format.all_settings
 pub fn tune(sample: [u8], memory_limit: Int, candidates: [Settings] = all_settings) -> Tuning
     fails TuneError {
   claim terminates
+  claim succeeds == candidates.any(settings => settings.decoder_memory() <= memory_limit)
+
+  // It picks a candidate that fits, and reports that one's memory and the size of its real stream.
+  claim if succeeds {
+    candidates.has(result.settings)
+      and result.memory == result.settings.decoder_memory()
+      and result.memory <= memory_limit
+      and result.encoded_size == encode(sample, result.settings).size
+  }
+
+  // Nothing that fits gives a smaller stream, or one as small with less memory.
+  claim if succeeds {
+    every other in candidates {
+      if other.decoder_memory() <= memory_limit {
+        (result.encoded_size, result.memory) <= (encode(sample, other).size, other.decoder_memory())
+      }
+    }
+  }
+
+  // No candidate before it is as good in both ways.
+  claim if succeeds {
+    every other in candidates[..candidates.find(result.settings) else 0] {
+      other.decoder_memory() != result.memory or encode(sample, other).size != result.encoded_size
+    }
+  }
+
+  claim if fails e { e.is_true_of(candidates) }
 
   tuner.tune(sample, memory_limit, candidates)
 }

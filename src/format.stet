@@ -32,7 +32,11 @@ pub data Settings { window_bits: WindowBits = 8, length_bits: LengthBits = 4 }
 pub fn Settings.window_size(self) -> Size { 1 << Int(@window_bits) }
 
 // The exact bytes that a Decoder takes in a native build, which are its state and its window.
-pub fn Settings.decoder_memory(self) -> Size { decoder_state_size + @window_size() }
+pub fn Settings.decoder_memory(self) -> Size {
+  claim result == 40 + pow2(@window_bits)
+
+  decoder_state_size + @window_size()
+}
 
 // The shortest match, which is the shortest that takes fewer bits than its bytes would as literals.
 pub fn Settings.min_length(self) -> Size {

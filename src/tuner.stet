@@ -19,6 +19,16 @@ pub TuneError is Shown {
   }
 }
 
+// Whether there really are no candidates, or that really is the least memory that one of them
+// takes.
+pub spec fn TuneError.is_true_of(self, candidates: [Settings]) -> Bool {
+  match self {
+    :no_candidates => candidates.is_empty()
+    :nothing_fits(least) => candidates.any(settings => settings.decoder_memory() == least)
+      and candidates.all(settings => settings.decoder_memory() >= least)
+  }
+}
+
 pub fn tune(sample: [u8], memory_limit: Int, candidates: [Settings]) -> Tuning fails TuneError {
   claim succeeds == candidates.any(settings => settings.decoder_memory() <= memory_limit)
   claim if succeeds {
@@ -36,6 +46,15 @@ pub fn tune(sample: [u8], memory_limit: Int, candidates: [Settings]) -> Tuning f
       }
     }
   }
+
+  // No candidate before it is as good in both ways.
+  claim if succeeds {
+    every other in candidates[..candidates.find(result.settings) else 0] {
+      other.decoder_memory() != result.memory or shortest_size(sample, other) != result.encoded_size
+    }
+  }
+
+  claim if fails e { e.is_true_of(candidates) }
 
   least_memory =
     candidates.map(settings => settings.decoder_memory()).min() else fail :no_candidates
