@@ -2,7 +2,7 @@
 
 import ./src/encoder
 import ./src/meaning { outcome }
-import ./tinywindow { Damage, Decoder, Settings }
+import ./tinywindow { Damage, Decoder, Progress, Settings }
 
 // How much input one call is given, and what its output holds beforehand. Either may be empty.
 pub data Piece { input_size: Size, output: List<u8> }
@@ -144,4 +144,43 @@ pub proof fn encoding_is_shortest(stream: [u8], max_bytes: Size) {
   if tinywindow.decode(stream, max_bytes) returns data {
     encoder.no_stream_is_shorter(stream, settings, data)
   }
+}
+
+// An output of exactly the data's size is enough to finish.
+pub fn exact_output_is_enough(data: [u8], settings: Settings) -> Bool {
+  claim succeeds and result
+
+  stream = tinywindow.encode(data, settings)
+  var decoder = Decoder(settings), output = List.filled(data.size, u8(0))
+  progress = decoder.decode(stream, edit output)
+  progress.status == :finished and output == data
+}
+
+// Once a stream has finished or failed, the next call says so again, and takes and gives nothing.
+pub fn ending_is_repeated(
+  edit decoder: Decoder,
+  input: [u8],
+  next: [u8],
+  edit output: [u8],
+) -> Bool {
+  claim result
+
+  spec start = decoder.all_consumed()
+  damage: Damage? = {
+    if decoder.decode(input, edit output).status != :finished { return true }
+    none
+  } catch e {
+    e.damage
+  }
+
+  proof meaning.later_input_is_ignored(
+    start + input,
+    decoder.all_consumed() + next,
+    decoder.settings(),
+  )
+  progress = decoder.decode(next, edit output) catch e {
+    return e.damage == damage and e.consumed == 0 and e.produced == 0
+  }
+
+  damage is none and progress == Progress { status: :finished, consumed: 0, produced: 0 }
 }

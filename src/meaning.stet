@@ -146,3 +146,29 @@ pub proof fn cut_short_is_truncated(stream: [u8], settings: Settings, size: Int)
   more_input_only_adds(stream[..size], stream, settings)
   unfold outcome(stream[..size], settings)
 }
+
+// Nothing after the byte where a stream finishes or fails makes any difference.
+pub proof fn later_input_is_ignored(stream: [u8], other: [u8], settings: Settings) {
+  whole = outcome(stream, settings)
+
+  require whole.ending != :truncated, stream.first_items(max(whole.size, 0)).is_prefix_of(other)
+
+  claim outcome(other, settings) == whole
+
+  header_decides(stream, settings)
+  header_decides(other, settings)
+  if stream[0] != header(settings) { return }
+  unfold outcome(stream, settings)
+  unfold outcome(other, settings)
+  limit = 8 * whole.size
+  same_bytes_have_same_bits(stream, other, whole.size)
+  same_bits_read_alike(stream, other, settings, limit, 8, [])
+  stop = read_tokens(stream, settings, 8 * stream.size, 8, [])
+  reading_stops(stream, settings, 8 * stream.size, 8, [])
+  reading_needs_no_more(stream, settings, limit, 8 * stream.size, 8, [])
+  reading_resumes(other, settings, limit, 8 * other.size, 8, [])
+  same_bits_give_same_token(stream, other, settings, limit, stop.bit)
+  end = token_end(stream, settings, stop.bit)
+  low_bits.same_bits_give_same_number(stream, end, other, end, limit - end)
+  prove read_tokens(other, settings, 8 * other.size, stop.bit, stop.bytes) == stop
+}

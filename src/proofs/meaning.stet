@@ -99,6 +99,40 @@ proof fn reading_resumes(
   }
 }
 
+// If reading stops before a lower limit, that limit would have done.
+proof fn reading_needs_no_more(
+  stream: [u8],
+  settings: Settings,
+  lower: Int,
+  limit: Int,
+  bit: Int,
+  bytes: [u8],
+) {
+  require read_tokens(stream, settings, limit, bit, bytes).bit <= lower <= limit
+  decreases max(limit - bit, 0)
+  claim read_tokens(stream, settings, lower, bit, bytes)
+    == read_tokens(stream, settings, limit, bit, bytes)
+
+  next = token_end(stream, settings, bit)
+  if next <= limit {
+    token = token_at(stream, settings, bit)
+    if token is :literal(byte) {
+      reading_needs_no_more(stream, settings, lower, limit, next, bytes + [byte])
+    }
+
+    if token is :repeat(length, distance) and distance <= bytes.size {
+      reading_needs_no_more(
+        stream,
+        settings,
+        lower,
+        limit,
+        next,
+        with_repeat(bytes, length, distance),
+      )
+    }
+  }
+}
+
 // Whether the token at `bit` can't be added to `count` bytes.
 pub spec fn is_last(stream: [u8], settings: Settings, limit: Int, bit: Int, count: Int) -> Bool {
   token = token_at(stream, settings, bit)
