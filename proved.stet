@@ -31,8 +31,6 @@ pub fn decode_in_pieces(take decoder: Decoder, stream: [u8], pieces: [Piece]) ->
   decoder.reset()
   var bytes = List<u8>(), consumed: Size = 0, done: Size = 0
   loop {
-    invariant decoder.settings() == (old decoder).settings()
-    invariant consumed <= stream.size and done <= pieces.size and bytes.size <= whole.bytes.size
     invariant decoder.all_consumed() == stream[..consumed] and decoder.all_produced() == bytes
     decreases pieces.size - done + stream.size - consumed + whole.bytes.size - bytes.size
 
@@ -44,7 +42,6 @@ pub fn decode_in_pieces(take decoder: Decoder, stream: [u8], pieces: [Piece]) ->
 
     input = stream[consumed..].first_items(piece.input_size)
     proof meaning.more_input_only_adds(decoder.all_consumed() + input, stream, decoder.settings())
-    prove if consumed + input.size == stream.size { decoder.all_consumed() + input == stream }
     progress = decoder.decode(input, edit piece.output) catch e {
       bytes.extend(piece.output[..e.produced])
       return Decoded { bytes, stop: :damaged(e.damage), consumed: consumed + e.consumed }
@@ -82,9 +79,6 @@ pub proof fn cut_short_never_finishes(decoder: Decoder, stream: [u8], size: Size
   }
 
   meaning.more_input_only_adds(stream[..size], stream, decoder.settings())
-  if size < whole.consumed {
-    meaning.cut_short_is_truncated(stream, decoder.settings(), size)
-  }
 }
 
 // I get back exactly the bytes that I encoded.
@@ -94,8 +88,6 @@ pub proof fn decoding_undoes_encoding(data: [u8], settings: Settings, max_bytes:
   stream = tinywindow.encode(data, settings)
   claim tinywindow.settings_of(stream) == settings
   claim tinywindow.decode(stream, max_bytes) == data
-
-  meaning.header_decides(stream, settings)
 }
 
 // That's so in any pieces too. Whatever is stored after the stream is left unconsumed.
@@ -125,10 +117,6 @@ pub proof fn decode_refuses_cut_stream(stream: [u8], size: Size, max_bytes: Size
 
   settings = tinywindow.settings_of(stream) else Settings {}
   meaning.more_input_only_adds(stream[..size], stream, settings)
-  meaning.header_decides(stream[..size], Settings {})
-  if size < outcome(stream, settings).size {
-    meaning.cut_short_is_truncated(stream, settings, size)
-  }
 }
 
 // No stream that decodes to some data is shorter than the one that `encode` writes with its
@@ -140,7 +128,6 @@ pub proof fn encoding_is_shortest(stream: [u8], max_bytes: Size) {
   }
 
   settings = tinywindow.settings_of(stream) else Settings {}
-  meaning.header_decides(stream, settings)
   if tinywindow.decode(stream, max_bytes) returns data {
     encoder.no_stream_is_shorter(stream, settings, data)
   }

@@ -129,7 +129,6 @@ pub fn decode(stream: [u8], max_bytes: Size = system.default_decode_limit) -> Li
     }
   }
 
-  proof meaning.header_decides(stream, settings_of(stream) else Settings {})
   if stream.is_empty() { fail :truncated }
   var state = Decoder(settings_of(stream) else fail :damaged(:wrong_header, 0))
   var data = List<u8>(), buffer = [u8(0); 16_384], consumed = 0

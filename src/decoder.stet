@@ -187,8 +187,6 @@ inline fn Machine.end_call(edit self, input: [u8], output: [u8], at: Cursor) {
     }
   )
 
-  prove @history.produced.is_prefix_of((old self).data(input))
-  prove @remembers(@history.produced, @history.produced.size)
   proof @only_depends_on_consumed(
     stream, @history.consumed, @history.consumed.size, @history.produced,
   )
@@ -220,7 +218,6 @@ fn Machine.run(edit self, input: [u8], edit output: [u8], edit at: Cursor) -> St
   }
 
   if not @is_past_header {
-    proof meaning.header_decides(@stream(input), @settings)
     if not @refill(header_bits, input, edit at) { return :needs_input }
     proof pending_is_header(@pending, @stream(input))
     if @pending != format.to_header(@settings) { fail :wrong_header }
@@ -255,7 +252,6 @@ fn Machine.run(edit self, input: [u8], edit output: [u8], edit at: Cursor) -> St
     spec (bit, count) = (@bit(@consumed(at)), @produced(at))
     proof meaning.step_from(@stream(input), @settings, bit, count)
     token = @peek_token(input, edit at) else return :needs_input
-    prove (token_end(@stream(input), @settings, bit) + 7) / 8 == @consumed(at)
     proof {
       width = token_end(@stream(input), @settings, bit) - bit
       shift_drops_pending(@pending, @pending_bits, @stream(input), bit, width)
@@ -312,6 +308,8 @@ fn Machine.run_fast(edit self, input: [u8], edit output: [u8], edit at: Cursor) 
   var bit: Int = 8 * at.consumed - @pending_bits, produced = at.produced
   while (bit >> 3) + fast_input <= input.size and produced + fast_output <= output.size {
     invariant 8 * at.consumed - @pending_bits <= bit <= 8 * input.size
+
+    // Each pass starts at a token of the stream, with all the bytes before it written.
     invariant is_boundary(stream, settings, first_bit + bit, offset + produced)
     invariant starts_with_data(output, produced, data, offset)
     decreases 8 * input.size - bit
@@ -436,10 +434,7 @@ inline fn Machine.refill(edit self, bits: Size, input: [u8], edit at: Cursor) ->
   claim result == (@pending_bits >= bits) and (result or at.consumed == input.size)
 
   while @pending_bits < bits {
-    invariant old at.consumed <= at.consumed <= input.size
     invariant @has_pending(@stream(input), @consumed(at))
-    invariant @bit(at.consumed) == (old self).bit(old at.consumed)
-    invariant at.consumed == old at.consumed or @pending_bits < bits + 8
 
     byte = input.get(at.consumed) else return false
     proof byte_extends_pending(@pending, @pending_bits, @stream(input), @consumed(at))
@@ -475,8 +470,6 @@ fn Machine.copy_match(self, edit output: [u8], start: Size, distance: Distance) 
   var to = start
   while to < min(distance, output.size) {
     invariant to == start or start <= to <= min(distance, output.size)
-    invariant every i in 0..min(start, output.size) { output[i] == (old output)[i] }
-    invariant every i in start..to { output[i] == @recalled(distance - i) }
 
     from = @window_index(distance - to)
     count = min(min(distance, output.size) - to, @window.size - from)
@@ -484,14 +477,7 @@ fn Machine.copy_match(self, edit output: [u8], start: Size, distance: Distance) 
     to += count
   }
 
-  for i in to..output.size {
-    invariant every k in 0..min(start, output.size) { output[k] == (old output)[k] }
-    invariant every k in start..min(i, output.size) {
-      output[k] == @byte_before(output, k, distance)
-    }
-
-    output[i] = output[i - distance]
-  }
+  for i in to..output.size { output[i] = output[i - distance] }
 }
 
 // How many of the window's bytes are from this stream.

@@ -32,7 +32,6 @@ pub fn encode(data: [u8], settings: Settings) -> List<u8> {
   var writer = BitWriter {}
   writer.stream.reserve(plan.stream_size)
   writer.write(format.to_header(settings), header_bits)
-  proof header_spells_nothing(writer.bytes(), settings, data)
 
   var at = 0
   while at < data.size {
@@ -43,7 +42,6 @@ pub fn encode(data: [u8], settings: Settings) -> List<u8> {
     decreases data.size - at
 
     spec (before, bit) = (writer.bytes(), writer.position())
-    proof unfold is_best_choice(data, settings, at, plan.uses_match[at])
     if plan.uses_match[at] {
       proof match_is_longest_token(data, settings, at, found[at])
       (length, distance) = (min(Int(found[at].length), settings.max_length()), found[at].distance)
@@ -71,10 +69,7 @@ pub fn encode(data: [u8], settings: Settings) -> List<u8> {
   spec (before, bit) = (writer.bytes(), writer.position())
   writer.write(1, format.end_bits(settings))
   stream = writer.finish()
-  proof {
-    end_spells_all(before, stream, settings, bit, data)
-    unfold shortest_size(data, settings)
-  }
+  proof end_spells_all(before, stream, settings, bit, data)
 
   stream
 }
@@ -111,10 +106,7 @@ fn cheapest_plan(found: [Match], settings: Settings, data: ProofOnly<List<u8>>) 
       is_best_choice(data, settings, later, uses_match[later])
     }
 
-    proof {
-      match_is_longest_token(data, settings, at, longest)
-      unfold fewest_bits(data, settings, at)
-    }
+    proof match_is_longest_token(data, settings, at, longest)
 
     length = min(Int(longest.length), max_length)
     by_match = match_bits + costs[(at + length) % cost_ring_size]
@@ -123,10 +115,8 @@ fn cheapest_plan(found: [Match], settings: Settings, data: ProofOnly<List<u8>>) 
     cost = if is_match_better { by_match } else { by_literal }
     costs[at % cost_ring_size] = cost
     uses_match[at] = is_match_better
-    proof unfold is_best_choice(data, settings, at, is_match_better)
   }
 
-  proof unfold shortest_size(data, settings)
   Plan { uses_match, stream_size: (header_bits + cost + format.end_bits(settings)).ceil_div(8) }
 }
 
@@ -167,14 +157,8 @@ fn BitWriter.finish(take self) -> List<u8> {
   spec start = @stream
   for i in 0..@pending_bits.ceil_div(8) {
     invariant @stream.size == start.size + i and start.is_prefix_of(@stream)
-    invariant every k in 0..i { @stream[start.size + k] == byte_of(@pending, k) }
 
     @stream.push(u8.wrap(@pending >> (8 * i)))
-  }
-
-  proof {
-    flush_keeps_bits(start, @pending, @stream, @stream.size - start.size)
-    word_follows_stream(start, @pending)
   }
 
   @stream

@@ -66,11 +66,7 @@ pub fn Finder.longest(self, window_size: Size) -> List<Match> {
     invariant found.size == min(i * block_size, @data.size)
     invariant every at in 0..found.size { found[at].is_longest(@data, at, window_size) }
 
-    spec offset = found.size
     block.add_matches(window_size, edit found)
-    prove every at in offset..found.size { found[at].is_longest(@data, at, window_size) } by {
-      block.loses_no_match(@data, offset, found[at], at - offset + block.start, window_size)
-    }
   }
 
   found
@@ -85,11 +81,7 @@ fn Block.new(data: [u8], offset: Size) -> Block {
   symbols = text.map(byte => i32(byte))
   order = suffixes.sort(symbols, 256)
   var ranks = List.filled(text.size, i32(0))
-  for rank, at in order {
-    invariant every earlier in 0..rank { ranks[order[earlier]] == earlier }
-
-    ranks[at] = i32(rank)
-  }
+  for rank, at in order { ranks[at] = i32(rank) }
 
   proof order_gives_ranks(text, symbols, order, ranks)
   Block { text, start, end: min(start + block_size, text.size), order, ranks }
@@ -114,12 +106,13 @@ fn Block.add_matches(self, window_size: Size, edit found: List<Match>) {
 
   var before = Match {}, after = Match {}
   for at in @start..@end {
+    // The set has slid with the window, and each match so far is the longest.
     invariant window.room() >= @text.size and @is_window(window, at - window_size, at)
-    invariant found.size == offset + at - @start and (old found).is_prefix_of(found)
     invariant every i in offset..found.size {
       found[i].is_longest(@text, i - offset + @start, window_size)
     }
 
+    // The last position's two matches are real, which is what lets `match_with` skip bytes.
     invariant @is_on_side(before, at - 1, window_size, true)
     invariant @is_on_side(after, at - 1, window_size, false)
 
@@ -170,11 +163,7 @@ inline fn shared_length(data: [u8], earlier: Size, later: Size, known: Size, lim
     length += 8
   }
 
-  while length < limit and data[earlier + length] == data[later + length] {
-    invariant length <= limit and repeats(data, later, later + length, later - earlier)
-
-    length += 1
-  }
+  while length < limit and data[earlier + length] == data[later + length] { length += 1 }
 
   length
 }

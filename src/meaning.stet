@@ -121,10 +121,8 @@ pub proof fn more_input_only_adds(start: [u8], stream: [u8], settings: Settings)
   }
 
   unfold outcome(start, settings)
-  unfold outcome(stream, settings)
   if start.size > 0 and start[0] == header(settings) {
     limit = 8 * start.size
-    same_bytes_have_same_bits(start, stream, start.size)
     same_bits_read_alike(start, stream, settings, limit, 8, [])
     reading_resumes(stream, settings, limit, 8 * stream.size, 8, [])
     reading_stops(start, settings, limit, 8, [])
@@ -132,19 +130,8 @@ pub proof fn more_input_only_adds(start: [u8], stream: [u8], settings: Settings)
     end = token_end(start, settings, stop.bit)
     if end <= limit {
       same_bits_give_same_token(start, stream, settings, limit, stop.bit)
-      low_bits.same_bits_give_same_number(start, end, stream, end, (end + 7) / 8 * 8 - end)
-      prove read_tokens(stream, settings, 8 * stream.size, stop.bit, stop.bytes) == stop
     }
   }
-}
-
-// A stream that's cut short is never whole, nor taken for a damaged one.
-pub proof fn cut_short_is_truncated(stream: [u8], settings: Settings, size: Int) {
-  require 0 <= size < outcome(stream, settings).size, size <= stream.size
-  claim outcome(stream[..size], settings).ending == :truncated
-
-  more_input_only_adds(stream[..size], stream, settings)
-  unfold outcome(stream[..size], settings)
 }
 
 // Nothing after the byte where a stream finishes or fails makes any difference.
@@ -155,20 +142,13 @@ pub proof fn later_input_is_ignored(stream: [u8], other: [u8], settings: Setting
 
   claim outcome(other, settings) == whole
 
-  header_decides(stream, settings)
-  header_decides(other, settings)
   if stream[0] != header(settings) { return }
   unfold outcome(stream, settings)
-  unfold outcome(other, settings)
   limit = 8 * whole.size
-  same_bytes_have_same_bits(stream, other, whole.size)
   same_bits_read_alike(stream, other, settings, limit, 8, [])
   stop = read_tokens(stream, settings, 8 * stream.size, 8, [])
   reading_stops(stream, settings, 8 * stream.size, 8, [])
   reading_needs_no_more(stream, settings, limit, 8 * stream.size, 8, [])
   reading_resumes(other, settings, limit, 8 * other.size, 8, [])
   same_bits_give_same_token(stream, other, settings, limit, stop.bit)
-  end = token_end(stream, settings, stop.bit)
-  low_bits.same_bits_give_same_number(stream, end, other, end, limit - end)
-  prove read_tokens(other, settings, 8 * other.size, stop.bit, stop.bytes) == stop
 }

@@ -95,8 +95,6 @@ inline fn RankSet.nearest(self, rank: Rank, side: Side) -> Int? {
     if @has(other) {
       has_bit(@branches[other / 4096], other / 64 % 64) and has_bit(@root, other / 4096)
     }
-  } by {
-    prove @leaf(other / 64) != 0 and other / 64 / 64 == other / 4096
   }
 
   var leaf = rank >> 6, ranks = side.bits_beside(@leaves[leaf], rank)

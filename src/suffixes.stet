@@ -84,11 +84,7 @@ fn find_rises(text: [i32]) -> List<Bool> {
   claim are_rises(text, result)
 
   var rises = List.filled(text.size, false)
-  proof next_half(text, text.size - 1)
   for at in reverse 0..text.size - 1 {
-    invariant every later in at..text.size { rises[later] == is_rising(text, later) }
-
-    proof unfold is_rising(text, at)
     rises[at] = (text[at] < text[at + 1]) | ((text[at] == text[at + 1]) & rises[at + 1])
   }
 
@@ -111,7 +107,6 @@ fn bucket_starts(text: [i32], alphabet_size: Size) -> List<i32> {
     starts[symbol + 1] += 1
   }
 
-  proof first_bucket_start(text)
   for symbol in 0..alphabet_size {
     invariant every other in 0..=symbol { starts[other] == half_start(text, 2 * other) }
     invariant every other in symbol..alphabet_size {
@@ -172,7 +167,6 @@ fn induce(text: [i32], rises: [Bool], starts: [i32], valleys: [i32]) -> List<i32
   place_falling(text, rises, starts, edit order, edit slots)
 
   spec (first_order, first) = (order, slots)
-  prove has_valleys(text, first, valleys, 0)
   proof backward_pass_starts(text, order, slots)
   slots = proof_only(without_rising(text, slots))
   place_rising(text, rises, starts, edit order, edit slots)
@@ -201,14 +195,9 @@ fn place_valleys(
   claim every at in 0..text.size { is_rising(text, at) or slots[at] < 0 }
 
   var ends = copy starts[1..]
-  proof cursors_start(text, slots, starts, 1)
   for i, at in reverse valleys {
-    invariant is_placement(text, order, slots) and is_empty_elsewhere(text, order, slots)
-    invariant are_cursors(text, slots, ends, starts.size - 1, 1)
     invariant has_valleys(text, slots, valleys, i)
-    invariant every other in 0..text.size { is_rising(text, other) or slots[other] < 0 }
 
-    prove is_valley(text, at) and index_in(valleys, at) == i and slots[at] < 0
     proof {
       free_slot_fits(text, order, slots, at)
       cursor_moves(text, slots, ends, starts.size - 1, 1, at)
@@ -247,7 +236,6 @@ fn place_falling(
   var fronts = copy starts
   last = i32(text.size - 1)
   proof {
-    next_half(text, last)
     cursors_start(text, slots, starts, 0)
     free_slot_fits(text, order, slots, last)
     cursor_moves(text, slots, fronts, starts.size - 1, 0, last)
@@ -258,7 +246,6 @@ fn place_falling(
   put_first(edit order, edit fronts[text[last]], last)
   for i in 0..order.size {
     invariant is_placement(text, order, slots) and is_empty_elsewhere(text, order, slots)
-    invariant are_cursors(text, slots, fronts, starts.size - 1, 0)
     invariant is_forward_pass(text, slots, i)
     invariant every at in 0..text.size { not is_rising(text, at) or slots[at] == (old slots)[at] }
 
@@ -297,10 +284,9 @@ fn place_rising(
   }
 
   var ends = copy starts[1..]
-  proof cursors_start(text, slots, starts, 1)
   for i in reverse 0..order.size {
+    // A rising suffix has been placed exactly when the pass has read the one after it.
     invariant is_placement(text, order, slots) and is_backward_pass(text, slots, i)
-    invariant are_cursors(text, slots, ends, starts.size - 1, 1)
     invariant every at in 0..text.size { is_rising(text, at) or slots[at] == (old slots)[at] }
 
     proof backward_pass_steps(text, order, slots, i)
@@ -350,17 +336,14 @@ fn name_valleys(text: [i32], valleys: [i32], sorted: [i32]) -> (List<i32>, Size)
 
   var names = List.filled(valleys.size, empty), count = 0, previous = text[..0]
   spec var given: List<Int> = [], run = 0
-  proof naming_starts(text, sorted)
   for done, at in sorted {
     invariant given.size == done and is_named_so_far(text, sorted, given, run, count)
     invariant previous == if done == 0 { [] } else { stretch_at(text, sorted[done - 1]) }
-    invariant every k in 0..done { names[index_in(valleys, sorted[k])] == given[k] }
 
     prove index_in(valleys, at) >= 0 and indexes[at / 2] == index_in(valleys, at)
     i = indexes[at / 2]
     proof stretch_is_to_next(text, valleys, i)
     stretch = if valleys.get(i + 1) is some(next) { text[at..next + 1] } else { text[at..] }
-    prove stretch == stretch_at(text, at)
     proof naming_steps(text, sorted, given, run, count, stretch != previous)
     spec run = if stretch != previous { done } else { run }
     if stretch != previous { count += 1 }

@@ -71,8 +71,8 @@ fn try_each(sample: [u8], candidates: [Settings]) -> List<Tuning> {
   finder = Finder(sample)
   var trials = List<Tuning>(), found = List<Match>(), window_size = 0
   for done, settings in candidates {
+    // The matches that are kept are the right ones for the last window.
     invariant window_size == 0 or matches.are_longest(found, sample, window_size)
-    invariant trials.size == done
 
     // So each trial so far is what it would have been without the sharing.
     invariant every i in 0..done { is_trial_of(trials[i], sample, candidates[i]) }

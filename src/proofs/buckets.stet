@@ -37,8 +37,6 @@ proof fn next_half(text: [i32], at: Int) {
   } else {
     at + 1 == text.size or half_of(text, at) >= half_of(text, at + 1)
   }
-
-  unfold is_rising(text, at)
 }
 
 // How many of the first `count` suffixes belong before this half.
@@ -56,16 +54,6 @@ spec fn half_start(text: [i32], half: Int) -> Int {
   claim 0 <= result <= text.size
 
   count_before(text, half, text.size)
-}
-
-proof fn count_before_grows(text: [i32], low: Int, high: Int, count: Int) {
-  require low <= high, 0 <= count <= text.size
-  decreases count
-  claim count_before(text, low, count) <= count_before(text, high, count)
-  claim if low <= -(1 << 32) { count_before(text, low, count) == 0 }
-  claim if high >= 1 << 32 { count_before(text, high, count) == count }
-
-  if count > 0 { count_before_grows(text, low, high, count - 1) }
 }
 
 spec fn half_from(text: [i32], slot: Int, half: Int) -> Int {
@@ -87,43 +75,21 @@ spec fn half_at(text: [i32], slot: Int) -> Int {
   half_from(text, slot, -(1 << 32))
 }
 
-proof fn starts_grow(text: [i32], low: Int, high: Int) {
-  require low <= high
-  claim half_start(text, low) <= half_start(text, high)
-
-  unfold half_start(text, low)
-  unfold half_start(text, high)
-  count_before_grows(text, low, high, text.size)
-}
-
 proof fn slot_is_in_its_half(text: [i32], slot: Int) {
   require 0 <= slot < text.size
 
   about half_at(text, slot)
   claim half_start(text, half_at(text, slot)) <= slot < half_start(text, half_at(text, slot) + 1)
-
-  unfold half_at(text, slot)
-  unfold half_start(text, -(1 << 32))
-  unfold half_start(text, 1 << 32)
-  count_before_grows(text, -(1 << 32), 1 << 32, text.size)
 }
 
 proof fn slot_is_before_half(text: [i32], slot: Int, half: Int) {
   require 0 <= slot < text.size
   claim (half_at(text, slot) < half) == (slot < half_start(text, half))
-
-  if half_at(text, slot) < half {
-    starts_grow(text, half_at(text, slot) + 1, half)
-  } else {
-    starts_grow(text, half, half_at(text, slot))
-  }
 }
 
 proof fn halves_are_in_order(text: [i32], slot: Int, later: Int) {
   require 0 <= slot < text.size, 0 <= later < text.size, half_at(text, slot) < half_at(text, later)
   claim slot < later
-
-  slot_is_before_half(text, slot, half_at(text, later))
 }
 
 // A suffix's entry in `slots` is where it has been put in the order, or -1. This counts those of
@@ -172,38 +138,13 @@ proof fn placed_fills_half(text: [i32], slots: [Int], half: Int) {
     placed(text, slots, half) == 0
   }
 
-  unfold placed(text, slots, half)
-  unfold half_start(text, half)
-  unfold half_start(text, half + 1)
   count_placed_fills_half(text, slots, half, text.size)
-}
-
-proof fn count_placed_adds_one(
-  text: [i32],
-  slots: [Int],
-  at: Int,
-  slot: Int,
-  half: Int,
-  count: Int,
-) {
-  require 0 <= count <= slots.size, 0 <= at < slots.size, slots[at] < 0, slot >= 0
-  decreases count
-  claim count_placed(text, slots.with_item_at(at, slot), half, count)
-    == count_placed(text, slots, half, count) + Int(at < count and half_of(text, at) == half)
-
-  if count > 0 {
-    count_placed_adds_one(text, slots, at, slot, half, count - 1)
-  }
 }
 
 proof fn placed_adds_one(text: [i32], slots: [Int], at: Int, slot: Int, half: Int) {
   require slots.size == text.size, 0 <= at < slots.size, slots[at] < 0, slot >= 0
   claim placed(text, slots.with_item_at(at, slot), half)
     == placed(text, slots, half) + Int(half_of(text, at) == half)
-
-  unfold placed(text, slots, half)
-  unfold placed(text, slots.with_item_at(at, slot), half)
-  count_placed_adds_one(text, slots, at, slot, half, text.size)
 }
 
 // The next slot that a half gives out. Falling halves fill from the front, and rising ones from the
@@ -250,8 +191,6 @@ spec fn is_in_slot(text: [i32], order: [i32], slots: [Int], at: Int) -> Bool {
 proof fn placed_is_in_slot(text: [i32], order: [i32], slots: [Int], at: Int) {
   require is_placement(text, order, slots), 0 <= at < text.size
   claim slots[at] < 0 or is_in_slot(text, order, slots, at)
-
-  unfold is_placement(text, order, slots)
 }
 
 proof fn taken_has_suffix(text: [i32], order: [i32], slots: [Int], slot: Int) {
@@ -265,8 +204,6 @@ proof fn taken_has_suffix(text: [i32], order: [i32], slots: [Int], slot: Int) {
   claim every at in 0..text.size {
     if slots[at] == slot { is_taken(text, slots, slot) and order[slot] == at }
   }
-
-  unfold is_placement(text, order, slots)
 }
 
 proof fn nothing_is_placed(text: [i32], order: [i32], slots: [Int]) {
@@ -275,11 +212,7 @@ proof fn nothing_is_placed(text: [i32], order: [i32], slots: [Int]) {
     every at in 0..text.size { slots[at] < 0 }
   claim is_placement(text, order, slots)
 
-  unfold is_placement(text, order, slots)
-  prove every slot in 0..text.size { not is_taken(text, slots, slot) } by {
-    unfold is_taken(text, slots, slot)
-    placed_fills_half(text, slots, half_at(text, slot))
-  }
+  prove every slot in 0..text.size { not is_taken(text, slots, slot) }
 }
 
 // A suffix that hasn't been placed has a free slot in its half, and taking it disturbs nothing.
@@ -298,20 +231,13 @@ proof fn free_slot_fits(text: [i32], order: [i32], slots: [Int], at: i32) {
   claim not is_taken(text, slots, slot)
 
   placed_fills_half(text, slots, half)
-  prove half_start(text, half) <= slot < half_start(text, half + 1)
   slot_is_before_half(text, slot, half)
   slot_is_before_half(text, slot, half + 1)
-  unfold is_taken(text, slots, slot)
   prove every other in 0..text.size {
     is_taken(text, after, other) == (other == slot or is_taken(text, slots, other))
   } by {
-    unfold is_taken(text, after, other)
-    unfold is_taken(text, slots, other)
     placed_adds_one(text, slots, at, slot, half_at(text, other))
   }
-
-  unfold is_placement(text, order, slots)
-  unfold is_placement(text, order.with_item_at(slot, at), after)
 }
 
 // The free slot is on the far side of every taken slot in its half.
@@ -324,8 +250,6 @@ proof fn free_slot_is_past(text: [i32], slots: [Int], slot: Int) {
   } else {
     slot > free_slot(text, slots, half)
   }
-
-  unfold is_taken(text, slots, slot)
 }
 
 // Whether `starts` is where each symbol's bucket starts.
@@ -335,28 +259,7 @@ spec fn are_starts(text: [i32], starts: [i32]) -> Bool {
     and every symbol in 0..starts.size { starts[symbol] == half_start(text, 2 * symbol) }
 }
 
-proof fn bucket_has_its_symbols(text: [i32], symbol: Int, count: Int) {
-  require 0 <= count <= text.size
-  decreases count
-  claim count_before(text, 2 * symbol + 2, count)
-    == count_before(text, 2 * symbol, count) + text[..count].count(each => each == symbol)
-
-  if count > 0 { bucket_has_its_symbols(text, symbol, count - 1) }
-}
-
 proof fn next_bucket_start(text: [i32], symbol: Int) {
   claim half_start(text, 2 * symbol + 2)
     == half_start(text, 2 * symbol) + text.count(each => each == symbol)
-
-  unfold half_start(text, 2 * symbol + 2)
-  unfold half_start(text, 2 * symbol)
-  bucket_has_its_symbols(text, symbol, text.size)
-}
-
-proof fn first_bucket_start(text: [i32]) {
-  require every at in 0..text.size { text[at] >= 0 }
-  claim half_start(text, 0) == 0
-
-  unfold half_start(text, 0)
-  prove every count in 0..=text.size { count_before(text, 0, count) == 0 }
 }

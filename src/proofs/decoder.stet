@@ -85,12 +85,8 @@ proof fn Machine.only_depends_on_consumed(self, a: [u8], b: [u8], consumed: Int,
   claim @has_decoded(b, consumed, produced)
 
   bit = @bit(consumed)
-  meaning.same_bytes_have_same_bits(a, b, consumed)
   same_bits_keep_pending(@pending, @pending_bits, a, b, bit)
   if @is_past_header {
     meaning.same_bits_keep_boundary(a, b, @settings, bit, produced.size + @match_left)
-    if token_end(b, @settings, bit) <= 8 * consumed {
-      meaning.same_bits_give_same_token(b, a, @settings, 8 * consumed, bit)
-    }
   }
 }

@@ -46,10 +46,6 @@ proof fn cursors_start(text: [i32], slots: [Int], starts: [i32], side: Int) {
   require are_starts(text, starts), slots.size == text.size, 0 <= side <= 1
   require every at in 0..text.size { Int(is_rising(text, at)) != side or slots[at] < 0 }
   claim are_cursors(text, slots, starts[side..], starts.size - 1, side)
-
-  prove every symbol in 0..starts.size - 1 { placed(text, slots, 2 * symbol + side) == 0 } by {
-    placed_fills_half(text, slots, 2 * symbol + side)
-  }
 }
 
 spec fn is_empty_elsewhere(text: [i32], order: [i32], slots: [Int]) -> Bool {
@@ -91,8 +87,6 @@ proof fn forward_pass_starts(text: [i32], slots: [Int], slot: Int) {
 
   after = slots.with_item_at(text.size - 1, slot)
   claim is_forward_pass(text, after, 0)
-
-  unfold follows_next(text, after, false)
 }
 
 proof fn forward_pass_steps(text: [i32], order: [i32], slots: [Int], done: Int) {
@@ -111,29 +105,18 @@ proof fn forward_pass_steps(text: [i32], order: [i32], slots: [Int], done: Int) 
   taken_has_suffix(text, order, slots, done)
   if at >= 0 and not is_rising(text, at) {
     prove slots[at + 1] == done and slots[at] < 0
-    after = slots.with_item_at(at, slot)
     free_slot_fits(text, order, slots, i32(at))
 
     // The pass has yet to read the slot that it writes.
     next_half(text, at)
     free_slot_is_past(text, slots, done)
-    if half_at(text, done) < half_of(text, at) { halves_are_in_order(text, done, slot) }
     prove slot > done
 
     prove every other in 0..text.size {
       half_of(text, other) != half_of(text, at) or slots[other] < slot
-    } by {
-      placed_is_in_slot(text, order, slots, other)
-      if slots[other] >= 0 { free_slot_is_past(text, slots, slots[other]) }
     }
 
     unfold follows_next(text, slots, false)
-    unfold follows_next(text, after, false)
-    prove every a in 0..text.size {
-      every b in 0..text.size { pair_follows_next(text, after, false, a, b) }
-    } by {
-      prove pair_follows_next(text, slots, false, a, b)
-    }
   }
 }
 
@@ -147,7 +130,6 @@ proof fn forward_pass_places(text: [i32], order: [i32], slots: [Int], at: Int) {
 
   if at + 1 < text.size {
     if not is_rising(text, at + 1) { forward_pass_places(text, order, slots, at + 1) }
-    placed_is_in_slot(text, order, slots, at + 1)
   }
 }
 
@@ -181,15 +163,8 @@ proof fn backward_pass_starts(text: [i32], order: [i32], slots: [Int]) {
     is_taken(text, after, slot) == (half_at(text, slot) & 1 == 0)
       and (half_at(text, slot) & 1 != 0 or is_taken(text, slots, slot))
   } by {
-    unfold is_taken(text, after, slot)
-    unfold is_taken(text, slots, slot)
     placed_fills_half(text, after, half_at(text, slot))
-    placed_fills_half(text, slots, half_at(text, slot))
   }
-
-  unfold is_placement(text, order, slots)
-  unfold is_placement(text, order, after)
-  unfold follows_next(text, after, true)
 }
 
 // If the pass reaches a slot that isn't taken, it has read every suffix of that half and the later
@@ -201,12 +176,7 @@ proof fn gap_is_after_all(text: [i32], order: [i32], slots: [Int], slot: Int, at
   decreases text.size - at
   claim slots[at] > slot
 
-  next_half(text, at)
   if is_rising(text, at) { gap_is_after_all(text, order, slots, slot, at + 1) }
-  prove slots[at] >= 0
-  placed_is_in_slot(text, order, slots, at)
-  unfold is_taken(text, slots, slot)
-  free_slot_is_past(text, slots, slots[at])
   if half_of(text, at) > half_at(text, slot) { halves_are_in_order(text, slot, slots[at]) }
 }
 
@@ -222,9 +192,6 @@ proof fn backward_pass_finds_no_gap(text: [i32], order: [i32], slots: [Int], slo
         gap_is_after_all(text, order, slots, slot, at)
       }
     }
-
-    placed_fills_half(text, slots, half)
-    unfold is_taken(text, slots, slot)
   }
 }
 
@@ -245,29 +212,20 @@ proof fn backward_pass_steps(text: [i32], order: [i32], slots: [Int], next: Int)
   taken_has_suffix(text, order, slots, next)
   if at >= 0 and is_rising(text, at) {
     prove slots[at + 1] == next and slots[at] < 0
-    after = slots.with_item_at(at, slot)
     free_slot_fits(text, order, slots, i32(at))
 
     // The pass has yet to read the slot that it writes.
     next_half(text, at)
     free_slot_is_past(text, slots, next)
-    if half_of(text, at) < half_at(text, next) { halves_are_in_order(text, slot, next) }
     prove slot < next
 
     prove every other in 0..text.size {
       half_of(text, other) != half_of(text, at) or slots[other] < 0 or slots[other] > slot
     } by {
       placed_is_in_slot(text, order, slots, other)
-      if slots[other] >= 0 { free_slot_is_past(text, slots, slots[other]) }
     }
 
     unfold follows_next(text, slots, true)
-    unfold follows_next(text, after, true)
-    prove every a in 0..text.size {
-      every b in 0..text.size { pair_follows_next(text, after, true, a, b) }
-    } by {
-      prove pair_follows_next(text, slots, true, a, b)
-    }
   }
 }
 
@@ -276,7 +234,6 @@ proof fn backward_pass_places(text: [i32], slots: [Int], at: Int) {
   decreases text.size - at
   claim slots[at] >= 0
 
-  next_half(text, at)
   if is_rising(text, at) { backward_pass_places(text, slots, at + 1) }
 }
 

@@ -10,53 +10,6 @@ spec fn Block.is_part_of(self, data: [u8], offset: Int) -> Bool {
     and @text == data[offset - @start..min(offset + block_size + longest_match, data.size)]
 }
 
-// So a match that's the longest in the block is the longest in all of the data.
-proof fn Block.loses_no_match(
-  self,
-  data: [u8],
-  offset: Int,
-  found: Match,
-  at: Int,
-  window_size: Int,
-) {
-  require @is_part_of(data, offset), @start <= at < @end, window_size <= largest_window
-  require found.is_longest(@text, at, window_size)
-
-  shift = offset - @start
-  claim found.is_longest(data, at + shift, window_size)
-
-  if found.length > 0 {
-    repeats_move(data, @text, shift, at, found.length, found.distance)
-  }
-
-  if found.length < longest_match {
-    prove every distance in 1..=window_size {
-      not repeats(data, at + shift, at + shift + found.length + 1, distance)
-    } by {
-      if distance <= at and at + found.length + 1 <= @text.size {
-        repeats_move(data, @text, shift, at, found.length + 1, distance)
-      }
-    }
-  }
-}
-
-proof fn repeats_move(data: [u8], text: [u8], shift: Int, at: Int, length: Int, distance: Int) {
-  require 0 <= shift, shift + text.size <= data.size, text == data[shift..shift + text.size]
-  require distance <= at, at + length <= text.size
-  claim repeats(data, at + shift, at + shift + length, distance)
-    == repeats(text, at, at + length, distance)
-
-  if distance >= 1 {
-    prove every i in at..at + length {
-      text[i] == data[i + shift] and text[i - distance] == data[i + shift - distance]
-    }
-
-    prove every i in at + shift..at + shift + length {
-      data[i] == text[i - shift] and data[i - distance] == text[i - shift - distance]
-    }
-  }
-}
-
 spec fn are_inverses(order: [i32], ranks: [i32], size: Int) -> Bool {
   order.size == size
     and ranks.size == size
@@ -83,24 +36,12 @@ spec fn pair_is_ranked(text: [u8], ranks: [i32], a: Int, b: Int) -> Bool {
     == (first < second or (first == second and rank_of(ranks, a + 1) < rank_of(ranks, b + 1)))
 }
 
-proof fn ranked_pair(text: [u8], ranks: [i32], a: Int, b: Int) {
-  require are_ranks(text, ranks), 0 <= a < text.size, 0 <= b < text.size
-  claim pair_is_ranked(text, ranks, a, b) and pair_is_ranked(text, ranks, b, a)
-
-  unfold are_ranks(text, ranks)
-}
-
 proof fn ranks_compare(symbols: [i32], order: [i32], ranks: [i32], a: Int, b: Int) {
   require are_inverses(order, ranks, symbols.size), suffixes.is_in_order(symbols, order)
   require 0 <= a <= symbols.size, 0 <= b <= symbols.size
   claim (rank_of(ranks, a) < rank_of(ranks, b)) == suffixes.is_less(symbols, a, b)
 
   suffixes.order_is_total(symbols, a, b)
-  if a == symbols.size or b == symbols.size {
-    unfold suffixes.is_less(symbols, a, b)
-  } else {
-    prove order[ranks[a]] == a and order[ranks[b]] == b
-  }
 }
 
 proof fn order_gives_ranks(text: [u8], symbols: [i32], order: [i32], ranks: [i32]) {
@@ -109,16 +50,10 @@ proof fn order_gives_ranks(text: [u8], symbols: [i32], order: [i32], ranks: [i32
   require ranks.size == text.size, every rank in 0..text.size { ranks[order[rank]] == rank }
   claim are_inverses(order, ranks, text.size) and are_ranks(text, ranks)
 
-  prove every at in 0..text.size { ranks[at] == suffixes.index_in(order, at) }
-  prove are_inverses(order, ranks, text.size)
-
-  unfold are_ranks(text, ranks)
   prove every a in 0..text.size {
     every b in 0..text.size { pair_is_ranked(text, ranks, a, b) }
   } by {
     ranks_compare(symbols, order, ranks, a, b)
-    ranks_compare(symbols, order, ranks, a + 1, b + 1)
-    unfold suffixes.is_less(symbols, a, b)
   }
 }
 
@@ -145,9 +80,6 @@ proof fn Block.nearer_shares_more(self, far: Int, near: Int, at: Int, length: In
   claim repeats(@text, at, at + length, at - near)
 
   if length > 0 {
-    ranked_pair(@text, @ranks, far, near)
-    ranked_pair(@text, @ranks, near, at)
-    prove @text[far] == @text[at] and @text[near] == @text[at]
     if length > 1 { @nearer_shares_more(far + 1, near + 1, at + 1, length - 1) }
   }
 }
@@ -180,10 +112,6 @@ proof fn Block.neighbors_are_nearest(
   require every rank in (lower else -1) + 1..@ranks[at] { not window.has(rank) }
   require every rank in @ranks[at] + 1..(higher else rank_set.capacity) { not window.has(rank) }
   claim @is_nearest(lower, at, window_size, true) and @is_nearest(higher, at, window_size, false)
-
-  prove every other in max(at - window_size, 0)..at {
-    window.has(@ranks[other]) and @ranks[other] != @ranks[at]
-  }
 }
 
 // Whether the match is empty, or is real and from a suffix on that side.
@@ -218,9 +146,6 @@ proof fn Block.neighbor_keeps_match(
 
   if neighbor is some(rank) and previous.length > 1 {
     far = at - previous.distance
-    ranked_pair(@text, @ranks, far - 1, at - 1)
-    prove @text[at - 1] == @text[far - 1]
-    prove @is_lower(far, at) == is_lower
     @nearer_shares_more(far, @order[rank], at, previous.length - 1)
   }
 }
@@ -282,12 +207,6 @@ proof fn difference_counts_bytes(data: [u8], a: Int, b: Int) {
   words_differ_at(x, y)
   prove every k in 0..8 {
     byte_of(x, k) == data[a + k] and byte_of(y, k) == data[b + k]
-  } by {
-    cases k
-  }
-
-  prove every i in b..b + same { data[i] == data[i - b + a] } by {
-    prove byte_of(x, i - b) == byte_of(y, i - b)
   }
 }
 

@@ -29,18 +29,8 @@ pub proof fn same_bits_give_same_token(a: [u8], b: [u8], settings: Settings, lim
   require have_same_bits(a, b, limit), 0 <= bit, token_end(a, settings, bit) <= limit
   claim token_at(a, settings, bit) == token_at(b, settings, bit)
 
-  unfold token_at(a, settings, bit)
   unfold token_at(b, settings, bit)
   low_bits.same_bits_give_same_number(a, bit, b, bit, 1)
-  if number_at(a, bit, 1) == 0 {
-    low_bits.same_bits_give_same_number(a, bit + 1, b, bit + 1, 8)
-  } else {
-    low_bits.same_bits_give_same_number(a, bit + 1, b, bit + 1, settings.length_bits)
-    if number_at(a, bit + 1, settings.length_bits) != 0 {
-      start = bit + 1 + settings.length_bits
-      low_bits.same_bits_give_same_number(a, start, b, start, settings.window_bits)
-    }
-  }
 }
 
 proof fn same_bits_read_alike(
@@ -58,7 +48,6 @@ proof fn same_bits_read_alike(
   next = token_end(a, settings, bit)
   if token_end(b, settings, bit) <= limit { same_bits_give_same_token(b, a, settings, limit, bit) }
   if next <= limit {
-    same_bits_give_same_token(a, b, settings, limit, bit)
     token = token_at(a, settings, bit)
     if token is :literal(byte) {
       same_bits_read_alike(a, b, settings, limit, next, bytes + [byte])
@@ -164,8 +153,6 @@ proof fn boundary_starts_outcome(stream: [u8], settings: Settings, bit: Int, cou
   data = outcome(stream, settings).bytes
   claim count <= data.size and data[..count] == read_tokens(stream, settings, bit, 8, []).bytes
 
-  unfold is_boundary(stream, settings, bit, count)
-  unfold outcome(stream, settings)
   reading_resumes(stream, settings, bit, 8 * stream.size, 8, [])
 }
 
@@ -177,16 +164,7 @@ proof fn boundary_after_literal(stream: [u8], settings: Settings, bit: Int, coun
   claim is_boundary(stream, settings, bit + 9, count + 1)
   claim count < data.size and token_at(stream, settings, bit) == :literal(data[count])
 
-  unfold is_boundary(stream, settings, bit, count)
-  unfold is_boundary(stream, settings, bit + 9, count + 1)
   reading_resumes(stream, settings, bit, bit + 9, 8, [])
-  bytes = read_tokens(stream, settings, bit, 8, []).bytes
-  if token_at(stream, settings, bit) is :literal(byte) {
-    prove read_tokens(stream, settings, bit + 9, bit + 9, bytes + [byte])
-      == Stop { bit: bit + 9, bytes: bytes + [byte] }
-    prove read_tokens(stream, settings, bit + 9, bit, bytes)
-      == Stop { bit: bit + 9, bytes: bytes + [byte] }
-  }
 
   boundary_starts_outcome(stream, settings, bit + 9, count + 1)
 }
@@ -207,13 +185,7 @@ proof fn boundary_after_repeat(
   claim is_boundary(stream, settings, next, count + length)
   claim repeats(outcome(stream, settings).bytes, count, count + length, distance)
 
-  unfold is_boundary(stream, settings, bit, count)
-  unfold is_boundary(stream, settings, next, count + length)
   reading_resumes(stream, settings, bit, next, 8, [])
-  before = read_tokens(stream, settings, bit, 8, []).bytes
-  bytes = with_repeat(before, length, distance)
-  prove read_tokens(stream, settings, next, next, bytes) == Stop { bit: next, bytes }
-  prove read_tokens(stream, settings, next, bit, before) == Stop { bit: next, bytes }
   boundary_starts_outcome(stream, settings, next, count + length)
 }
 
@@ -226,11 +198,7 @@ proof fn last_boundary(stream: [u8], settings: Settings, bit: Int, count: Int) {
   claim whole.bytes.size == count and whole.ending == ending_at(stream, settings, bit)
   claim whole.size == min((token_end(stream, settings, bit) + 7) / 8, stream.size)
 
-  unfold is_boundary(stream, settings, bit, count)
-  unfold outcome(stream, settings)
   reading_resumes(stream, settings, bit, 8 * stream.size, 8, [])
-  stop = read_tokens(stream, settings, bit, 8, [])
-  prove read_tokens(stream, settings, 8 * stream.size, bit, stop.bytes) == stop
 }
 
 // A boundary and the bytes before it don't depend on any later bit.
@@ -240,14 +208,9 @@ pub proof fn same_bits_keep_boundary(a: [u8], b: [u8], settings: Settings, bit: 
   claim count <= outcome(a, settings).bytes.size and count <= outcome(b, settings).bytes.size
   claim outcome(a, settings).bytes[..count] == outcome(b, settings).bytes[..count]
 
-  unfold is_boundary(a, settings, bit, count)
-  unfold is_boundary(b, settings, bit, count)
   low_bits.same_bits_give_same_number(a, 0, b, 0, 8)
-  low_bits.byte_is_number(a, 0)
-  low_bits.byte_is_number(b, 0)
   same_bits_read_alike(a, b, settings, bit, 8, [])
   boundary_starts_outcome(a, settings, bit, count)
-  boundary_starts_outcome(b, settings, bit, count)
 }
 
 // All that a reader can find in the first byte.
@@ -259,9 +222,6 @@ pub proof fn header_decides(stream: [u8], settings: Settings) {
   } else {
     is_boundary(stream, settings, 8, 0)
   }
-
-  unfold outcome(stream, settings)
-  unfold is_boundary(stream, settings, 8, 0)
 }
 
 // All that it can find at a boundary.

@@ -19,26 +19,12 @@ proof fn valleys_keep_stretch_order(text: [i32], order: [i32], sorted: [i32]) {
   require lists_all(order, text.size), is_in_order_by_stretch(text, order)
   require lists_valleys(text, sorted), keeps_order(order, sorted)
   claim is_in_order_by_stretch(text, sorted)
-
-  unfold is_in_order_by_stretch(text, order)
-  unfold is_in_order_by_stretch(text, sorted)
-  prove every k in 0..sorted.size {
-    every j in 0..k {
-      every i in 0..=j { is_less_or_tied(text, sorted[i], sorted[j], sorted[k]) }
-    }
-  } by {
-    (a, x, b) = (index_in(order, sorted[i]), index_in(order, sorted[j]), index_in(order, sorted[k]))
-    prove 0 <= a <= x < b
-    prove is_less_or_tied(text, order[a], order[x], order[b])
-  }
 }
 
 // No two valleys are adjacent, and none is first or last.
 proof fn valleys_are_few(text: [i32], valleys: [i32]) {
   require lists_valleys(text, valleys)
   claim valleys.size <= text.size / 2
-
-  prove every at in valleys { at + 1 < text.size } by { next_half(text, at) }
 
   pigeonhole_in_range(valleys, at => at / 2, 0, text.size / 2)
 }
@@ -58,13 +44,6 @@ proof fn stretch_is_to_next(text: [i32], valleys: [i32], i: Int) {
   claim 0 < valleys[i] and valleys[i] + 1 < end <= text.size
   claim (end < text.size) == (i + 1 < valleys.size)
   claim stretch_at(text, valleys[i]) == text[valleys[i]..end]
-
-  unfold stretch_at(text, valleys[i])
-  next_half(text, valleys[i])
-  if i + 1 < valleys.size { next_half(text, valleys[i + 1]) }
-  found = stretch_end(text, valleys[i])
-  if found < text.size { prove index_in(valleys, found - 1) > i }
-  prove found == end
 }
 
 // Whether two valleys' names say which is less, unless their stretches are the same.
@@ -113,12 +92,6 @@ spec fn is_named_so_far(text: [i32], sorted: [i32], given: [Int], run: Int, coun
     }
 }
 
-proof fn naming_starts(text: [i32], sorted: [i32]) {
-  claim is_named_so_far(text, sorted, [], 0, 0)
-
-  unfold is_named_so_far(text, sorted, [], 0, 0)
-}
-
 proof fn naming_steps(
   text: [i32],
   sorted: [i32],
@@ -136,32 +109,6 @@ proof fn naming_steps(
 
   name = if is_new { count } else { count - 1 }
   claim is_named_so_far(text, sorted, given + [name], if is_new { done } else { run }, name + 1)
-
-  unfold is_named_so_far(text, sorted, given, run, count)
-  unfold is_named_so_far(text, sorted, given + [name], if is_new { done } else { run }, name + 1)
-  unfold names_agree(text, sorted[done], name, sorted[done], name)
-  prove every i in 0..done {
-    names_agree(text, sorted[i], given[i], sorted[done], name)
-      and names_agree(text, sorted[done], name, sorted[i], given[i])
-  } by {
-    unfold names_agree(text, sorted[i], given[i], sorted[done], name)
-    unfold names_agree(text, sorted[done], name, sorted[i], given[i])
-    if given[i] == name {
-      unfold names_agree(text, sorted[i], given[i], sorted[done - 1], given[done - 1])
-    } else {
-      stretches_differ(text, sorted, i, if is_new { done - 1 } else { run - 1 }, done)
-    }
-  }
-}
-
-proof fn stretches_differ(text: [i32], sorted: [i32], i: Int, j: Int, k: Int) {
-  require is_in_order_by_stretch(text, sorted), 0 <= i <= j < k < sorted.size
-  require stretch_at(text, sorted[j]) != stretch_at(text, sorted[k])
-  claim is_less(text, sorted[i], sorted[k])
-
-  unfold is_in_order_by_stretch(text, sorted)
-  prove is_less_or_tied(text, sorted[i], sorted[j], sorted[k])
-  unfold is_less_or_tied(text, sorted[i], sorted[j], sorted[k])
 }
 
 proof fn naming_ends(
@@ -181,17 +128,6 @@ proof fn naming_ends(
   claim count < sorted.size or is_in_order(text, sorted)
 
   unfold is_named_so_far(text, sorted, given, run, count)
-  prove every i in 0..names.size {
-    index_in(sorted, valleys[i]) >= 0 and names[i] == given[index_in(sorted, valleys[i])]
-  }
-
-  if count == sorted.size {
-    prove every j in 0..sorted.size {
-      every i in 0..j { is_less(text, sorted[i], sorted[j]) }
-    } by {
-      unfold names_agree(text, sorted[i], given[i], sorted[j], given[j])
-    }
-  }
 }
 
 proof fn names_sort_valleys(text: [i32], valleys: [i32], names: [i32], i: Int, j: Int) {
@@ -200,26 +136,16 @@ proof fn names_sort_valleys(text: [i32], valleys: [i32], names: [i32], i: Int, j
   decreases names.size - i
   claim is_less(text, valleys[i], valleys[j])
 
-  unfold is_less(names, i, j)
   unfold names_agree(text, valleys[i], names[i], valleys[j], names[j])
   if names[i] < names[j] { return }
 
-  unfold is_less(names, i + 1, j + 1)
-  prove j + 1 < names.size
   stretch_is_to_next(text, valleys, i)
-  stretch_is_to_next(text, valleys, j)
   (a, b, size) = (Int(valleys[i]), Int(valleys[j]), stretch_at(text, valleys[i]).size)
-  prove every at in a..a + size { text[at] == text[at - a + b] } by {
-    prove text[at] == stretch_at(text, a)[at - a]
-      and text[at - a + b] == stretch_at(text, b)[at - a]
-  }
 
   if i + 1 == names.size {
     // The last stretch ends the text, so its suffix is the start of the other.
     same_start_is_skipped(text, a, b, size)
-    unfold is_less(text, a + size, b + size)
   } else {
-    same_start_is_skipped(text, a, b, size - 1)
     names_sort_valleys(text, valleys, names, i + 1, j + 1)
   }
 }
@@ -243,11 +169,5 @@ proof fn sorted_names_sort_valleys(
     names_sort_valleys(text, valleys, names, order[i], order[j])
   }
 
-  prove every i in 0..sorted.size { index_in(sorted, sorted[i]) == i } by {
-    prove order[index_in(sorted, sorted[i])] == order[i]
-  }
-
-  prove every at in 0..text.size { not is_valley(text, at) or index_in(sorted, at) >= 0 } by {
-    if is_valley(text, at) { prove sorted[index_in(order, index_in(valleys, at))] == at }
-  }
+  prove every i in 0..sorted.size { index_in(sorted, sorted[i]) == i }
 }

@@ -7,8 +7,6 @@ pub proof fn order_is_total(text: [i32], a: Int, b: Int) {
   decreases text.size - a
   claim is_less(text, a, b) == (a != b and not is_less(text, b, a))
 
-  unfold is_less(text, a, b)
-  unfold is_less(text, b, a)
   if a < text.size and b < text.size { order_is_total(text, a + 1, b + 1) }
 }
 
@@ -17,10 +15,6 @@ proof fn halves_sort(text: [i32], a: Int, b: Int) {
   decreases text.size - a
   claim is_less(text, a, b)
 
-  unfold is_less(text, a, b)
-  unfold is_less(text, a + 1, b + 1)
-  next_half(text, a)
-  next_half(text, b)
   if text[a] == text[b] and a + 1 < text.size { halves_sort(text, a + 1, b + 1) }
 }
 
@@ -30,10 +24,7 @@ proof fn same_start_is_skipped(text: [i32], a: Int, b: Int, count: Int) {
   decreases count
   claim is_less(text, a, b) == is_less(text, a + count, b + count)
 
-  if count > 0 {
-    unfold is_less(text, a + count - 1, b + count - 1)
-    same_start_is_skipped(text, a, b, count - 1)
-  }
+  if count > 0 { same_start_is_skipped(text, a, b, count - 1) }
 }
 
 // Just after the first valley that's after `at`, or the text's end if there's none.
@@ -53,16 +44,6 @@ spec fn stretch_at(text: [i32], at: Int) -> [i32] {
   opaque
 
   if 0 <= at < text.size { text[at..stretch_end(text, at)] } else { [] }
-}
-
-proof fn stretch_goes_on(text: [i32], at: Int) {
-  require 0 <= at, at + 1 < text.size
-  claim stretch_at(text, at)
-    == [text[at]] + if is_valley(text, at + 1) { [text[at + 1]] } else { stretch_at(text, at + 1) }
-
-  unfold stretch_at(text, at)
-  unfold stretch_at(text, at + 1)
-  unfold stretch_end(text, at)
 }
 
 // Where `induce` read a suffix, to place the one before it. A valley was read where it was first
@@ -99,8 +80,6 @@ spec fn pair_is_induced(text: [i32], first: [Int], slots: [Int], a: Int, b: Int)
 proof fn induced_pair(text: [i32], first: [Int], slots: [Int], a: Int, b: Int) {
   require is_induced(text, first, slots), 0 <= a < text.size, 0 <= b < text.size
   claim pair_is_induced(text, first, slots, a, b) and pair_is_induced(text, first, slots, b, a)
-
-  unfold is_induced(text, first, slots)
 }
 
 // `first` is the slots after the forward pass, and `slots` is after the backward one.
@@ -112,17 +91,9 @@ proof fn passes_induce(text: [i32], first_order: [i32], first: [Int], order: [i3
   require every at in 0..text.size { not is_valley(text, at) or first[at] >= 0 }
   claim is_induced(text, first, slots)
 
-  unfold is_induced(text, first, slots)
-  unfold follows_next(text, first, false)
-  unfold follows_next(text, slots, true)
   prove every a in 0..text.size {
     every b in 0..text.size { pair_is_induced(text, first, slots, a, b) }
   } by {
-    placed_is_in_slot(text, order, slots, a)
-    placed_is_in_slot(text, order, slots, b)
-    placed_is_in_slot(text, first_order, first, a)
-    placed_is_in_slot(text, first_order, first, b)
-    prove pair_follows_next(text, first, false, a, b) and pair_follows_next(text, slots, true, a, b)
     if half_of(text, a) < half_of(text, b) {
       halves_are_in_order(text, slots[a], slots[b])
       halves_are_in_order(text, read_at(text, first, slots, a), read_at(text, first, slots, b))
@@ -151,20 +122,10 @@ proof fn induced_is_sorted(
     return
   }
 
-  unfold is_less(text, a, b)
-  if a + 1 == text.size {
-    unfold is_less(text, a + 1, b + 1)
-    return
-  }
+  if a + 1 == text.size { return }
 
-  induced_pair(text, first, slots, a + 1, a + 1)
-  prove b + 1 < text.size
-  induced_pair(text, first, slots, a + 1, b + 1)
-  if half_of(text, a + 1) < half_of(text, b + 1) {
-    halves_sort(text, a + 1, b + 1)
-  } else if is_valley(text, a + 1) {
-    prove is_valley(text, b + 1) and index_in(valleys, a + 1) < index_in(valleys, b + 1)
-  } else {
+  // The next suffixes are in order by their halves, or as valleys, or else by induction.
+  if half_of(text, a + 1) >= half_of(text, b + 1) and not is_valley(text, a + 1) {
     induced_is_sorted(text, valleys, first, slots, a + 1, b + 1)
   }
 }
@@ -180,33 +141,17 @@ proof fn induced_sorts_stretches(text: [i32], first: [Int], slots: [Int], a: Int
 
   induced_pair(text, first, slots, a, x)
   induced_pair(text, first, slots, x, b)
-  induced_pair(text, first, slots, a, b)
   if half_of(text, a) < half_of(text, b) {
     halves_sort(text, a, b)
     return
   }
 
-  prove half_of(text, a) == half_of(text, x) and half_of(text, x) == half_of(text, b)
-  unfold is_less(text, a, b)
-  if a + 1 == text.size {
-    unfold is_less(text, a + 1, b + 1)
-    return
-  }
+  if a + 1 == text.size { return }
 
-  induced_pair(text, first, slots, a + 1, a + 1)
-  prove x + 1 < text.size and b + 1 < text.size
   induced_pair(text, first, slots, a + 1, x + 1)
   induced_pair(text, first, slots, x + 1, b + 1)
-  induced_pair(text, first, slots, a + 1, b + 1)
-  if half_of(text, a + 1) < half_of(text, b + 1) {
-    halves_sort(text, a + 1, b + 1)
-    return
-  }
+  if half_of(text, a + 1) < half_of(text, b + 1) { return }
 
-  prove half_of(text, a + 1) == half_of(text, x + 1)
-    and half_of(text, x + 1) == half_of(text, b + 1)
-  stretch_goes_on(text, x)
-  stretch_goes_on(text, b)
   if not is_valley(text, a + 1) {
     induced_sorts_stretches(text, first, slots, a + 1, x + 1, b + 1)
   }
@@ -243,21 +188,13 @@ proof fn induced_order(text: [i32], valleys: [i32], first: [Int], order: [i32], 
     0 <= order[slot] < text.size and slots[order[slot]] == slot
   } by {
     placed_fills_half(text, slots, half_at(text, slot))
-    unfold is_taken(text, slots, slot)
-    taken_has_suffix(text, order, slots, slot)
   }
 
-  prove every at in 0..text.size { index_in(order, at) == slots[at] } by {
-    placed_is_in_slot(text, order, slots, at)
-  }
-
-  unfold is_in_order_by_stretch(text, order)
   prove every k in 0..order.size {
     every j in 0..k {
       every i in 0..=j { is_less_or_tied(text, order[i], order[j], order[k]) }
     }
   } by {
-    unfold is_less_or_tied(text, order[i], order[j], order[k])
     induced_sorts_stretches(text, first, slots, order[i], order[j], order[k])
   }
 

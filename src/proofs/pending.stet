@@ -17,16 +17,11 @@ proof fn pending_matches(word: u32, count: Int, stream: [u8], bit: Int) {
 
   about is_pending(word, count, stream, bit)
   claim bit_stream.word_matches(word, stream, bit, 0, count)
-
-  unfold is_pending(word, count, stream, bit)
 }
 
 proof fn same_bits_keep_pending(word: u32, count: Int, a: [u8], b: [u8], bit: Int) {
   require 0 <= bit, is_pending(word, count, a, bit), meaning.have_same_bits(a, b, bit + count)
   claim is_pending(word, count, b, bit)
-
-  unfold is_pending(word, count, a, bit)
-  unfold is_pending(word, count, b, bit)
 }
 
 proof fn byte_has_bits(stream: [u8], at: Int) {
@@ -42,12 +37,7 @@ proof fn byte_extends_pending(word: u32, count: Int, stream: [u8], at: Int) {
   longer = word | (u32(stream[at]) <<% count)
   claim is_pending(longer, count + 8, stream, 8 * at - count)
 
-  unfold is_pending(word, count, stream, 8 * at - count)
-  unfold is_pending(longer, count + 8, stream, 8 * at - count)
   byte_has_bits(stream, at)
-  prove every i in 0..32 {
-    has_bit(longer, i) == if i < count { has_bit(word, i) } else { has_bit(stream[at], i - count) }
-  }
 }
 
 proof fn rest_of_byte_is_pending(stream: [u8], at: Int, count: Int) {
@@ -55,10 +45,6 @@ proof fn rest_of_byte_is_pending(stream: [u8], at: Int, count: Int) {
 
   word = u32(stream[at]) >> (8 - count)
   claim is_pending(word, count, stream, 8 * at + 8 - count)
-
-  unfold is_pending(word, count, stream, 8 * at + 8 - count)
-  byte_has_bits(stream, at)
-  prove every i in 0..count { has_bit(word, i) == has_bit(stream[at], i + 8 - count) }
 }
 
 proof fn shift_drops_pending(word: u32, count: Int, stream: [u8], bit: Int, dropped: Int) {
@@ -66,18 +52,12 @@ proof fn shift_drops_pending(word: u32, count: Int, stream: [u8], bit: Int, drop
   claim is_pending(word >> dropped, count - dropped, stream, bit + dropped)
   claim word >> dropped == bit_stream.number_at(stream, bit + dropped, count - dropped)
 
-  unfold is_pending(word, count, stream, bit)
-  unfold is_pending(word >> dropped, count - dropped, stream, bit + dropped)
-  bit_stream.right_shift_matches(word, stream, bit, count, dropped)
   bit_stream.field_is_number(word, stream, bit, dropped, count - dropped)
 }
 
 proof fn pending_is_header(word: u32, stream: [u8]) {
   require stream.size > 0, is_pending(word, 8, stream, 0)
   claim word == stream[0] and word >> 8 == 0
-
-  shift_drops_pending(word, 8, stream, 0, 0)
-  bit_stream.byte_is_number(stream, 0)
 }
 
 spec fn Token.is_same(self, token: meaning.Token) -> Bool {
@@ -101,8 +81,6 @@ proof fn word_gives_token(word: u64, count: Int, stream: [u8], settings: Setting
     token == :repeat(settings.min_length() + code - 1, distance_of(word, settings))
   }
 
-  unfold token_at(stream, settings, bit)
-  bit_stream.field_is_number(word, stream, bit, 0, 1)
   if count >= 9 { bit_stream.field_is_number(word, stream, bit, 1, 8) }
   if count >= format.end_bits(settings) {
     bit_stream.field_is_number(word, stream, bit, 1, settings.length_bits)
@@ -120,9 +98,6 @@ proof fn loaded_bits_match(history: History, input: [u8], bit: Int) {
   claim bit_stream.word_matches(load_bits(input, bit), stream, first_bit + bit, 0, 57)
 
   bit_stream.shifted_load_matches(input, bit)
-  prove every i in bit..bit + 57 {
-    bit_stream.bit_at(input, i) == bit_stream.bit_at(stream, first_bit + i)
-  }
 }
 
 // The fast path takes the literals that start a word all at once.
@@ -138,8 +113,6 @@ proof fn step_over_literals(word: u64, stream: [u8], settings: Settings, bit: In
     count + k < data.size and data[count + k] == byte_of(literal_bytes(word), k)
   }
 
-  prove run_bits <= 54 and run_bits % 9 == 0 and (run_bits == 0) == (word & 1 == 1) by bits
-  prove every k in 0..6 { 9 * k >= run_bits or (word >> (9 * k)) & 1 == 0 } by bits
   step_over_some_literals(word, stream, settings, bit, count, run_bits / 9)
 }
 
@@ -165,9 +138,7 @@ proof fn step_over_some_literals(
   if literals > 0 {
     last = literals - 1
     step_over_some_literals(word, stream, settings, bit, count, last)
-    bit_stream.right_shift_matches(word, stream, bit, 57, 9 * last)
     word_gives_token(word >> (9 * last), 57 - 9 * last, stream, settings, bit + 9 * last)
     meaning.step_from(stream, settings, bit + 9 * last, count + last)
-    prove byte_of(literal_bytes(word), last) == u8.wrap((word >> (9 * last)) >> 1) by bits
   }
 }

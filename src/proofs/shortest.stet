@@ -20,7 +20,6 @@ proof fn longest_repeat_is_longest(data: [u8], at: Int, window_size: Int, limit:
   claim (length <= longest_repeat(data, at, window_size, limit))
     == matches.can_repeat(data, at, length, window_size)
 
-  unfold longest_repeat(data, at, window_size, limit)
   if length < limit {
     longest_repeat_is_longest(data, at, window_size, limit - 1, length)
   }
@@ -36,14 +35,7 @@ proof fn match_is_longest_token(data: [u8], settings: Settings, at: Int, found: 
 
   (window_size, limit) = (settings.window_size(), settings.max_length())
   length = min(found.length, limit)
-  if length > 0 {
-    prove repeats(data, at, at + length, found.distance)
-    longest_repeat_is_longest(data, at, window_size, limit, length)
-  }
-
-  if length < limit {
-    longest_repeat_is_longest(data, at, window_size, limit, length + 1)
-  }
+  if length > 0 { prove repeats(data, at, at + length, found.distance) }
 }
 
 // The bits that the plan spends on data[at..].
@@ -74,28 +66,9 @@ spec fn is_best_choice(data: [u8], settings: Settings, at: Int, uses_match: Bool
   }
 }
 
-proof fn literals_are_enough(data: [u8], settings: Settings, at: Int, count: Int) {
-  require 0 <= count
-  decreases count
-  claim fewest_bits(data, settings, at)
-    <= literal_bits * count + fewest_bits(data, settings, at + count)
-
-  if count > 0 {
-    unfold fewest_bits(data, settings, at)
-    literals_are_enough(data, settings, at + 1, count - 1)
-  }
-}
-
 // All but the first byte of a match can still be matched at the next position.
 proof fn next_match_is_nearly_as_long(data: [u8], settings: Settings, at: Int) {
   claim longest_token(data, settings, at + 1) >= longest_token(data, settings, at) - 1
-
-  (window_size, limit) = (settings.window_size(), settings.max_length())
-  length = longest_token(data, settings, at)
-  if length > 1 {
-    longest_repeat_is_longest(data, at, window_size, limit, length)
-    longest_repeat_is_longest(data, at + 1, window_size, limit, length - 1)
-  }
 }
 
 // This is why a match is never worth cutting short.
@@ -106,15 +79,11 @@ proof fn fewer_bytes_never_cost_more(data: [u8], settings: Settings, at: Int, la
 
   if at == later or at >= data.size { return }
   fewer_bytes_never_cost_more(data, settings, at + 1, later)
-  unfold fewest_bits(data, settings, at)
   (length, next) = (longest_token(data, settings, at), longest_token(data, settings, at + 1))
   if length >= settings.min_length() {
     next_match_is_nearly_as_long(data, settings, at)
     if next >= settings.min_length() {
-      unfold fewest_bits(data, settings, at + 1)
       fewer_bytes_never_cost_more(data, settings, at + length, at + 1 + next)
-    } else {
-      literals_are_enough(data, settings, at + 1, length - 1)
     }
   }
 }
@@ -124,8 +93,6 @@ proof fn token_is_within_limits(stream: [u8], settings: Settings, bit: Int) {
   claim if meaning.token_at(stream, settings, bit) is :repeat(length, distance) {
     settings.min_length() <= length <= settings.max_length() and distance <= settings.window_size()
   }
-
-  unfold meaning.token_at(stream, settings, bit)
 }
 
 proof fn no_tokens_are_cheaper(stream: [u8], settings: Settings, data: [u8], bit: Int, at: Int) {
@@ -136,10 +103,8 @@ proof fn no_tokens_are_cheaper(stream: [u8], settings: Settings, data: [u8], bit
   meaning.step_from(stream, settings, bit, at)
   if meaning.is_last(stream, settings, 8 * stream.size, bit, at) { return }
   next = meaning.token_end(stream, settings, bit)
-  unfold fewest_bits(data, settings, at)
   if meaning.token_at(stream, settings, bit) is :repeat(length, distance) {
     token_is_within_limits(stream, settings, bit)
-    prove repeats(data, at, at + length, distance)
     longest_repeat_is_longest(data, at, settings.window_size(), settings.max_length(), length)
     fewer_bytes_never_cost_more(data, settings, at + length, at + longest_token(data, settings, at))
     no_tokens_are_cheaper(stream, settings, data, next, at + length)
@@ -152,7 +117,5 @@ pub proof fn no_stream_is_shorter(stream: [u8], settings: Settings, data: [u8]) 
   require meaning.spells(stream, settings, data)
   claim shortest_size(data, settings) <= stream.size
 
-  meaning.header_decides(stream, settings)
   no_tokens_are_cheaper(stream, settings, data, 8, 0)
-  unfold shortest_size(data, settings)
 }

@@ -22,12 +22,7 @@ proof fn word_follows_stream(stream: [u8], word: u64) {
     bit_at(with_word(stream, word), i) == low_bits.written_bit(stream, stream.size, word, i)
   }
 
-  unfold with_word(stream, word)
   low_bits.same_bytes_match(word, with_word(stream, word), stream.size)
-  meaning.same_bytes_have_same_bits(stream, with_word(stream, word), stream.size)
-  prove every i in 8 * stream.size..8 * stream.size + 64 {
-    bit_at(with_word(stream, word), i) == Int(has_bit(word, i - 8 * stream.size))
-  }
 }
 
 proof fn token_joins_pending(stream: [u8], word: u64, count: Int, token: u64, bits: Int) {
@@ -40,8 +35,6 @@ proof fn token_joins_pending(stream: [u8], word: u64, count: Int, token: u64, bi
 
   word_follows_stream(stream, word)
   word_follows_stream(stream, longer)
-  prove every i in 0..count { has_bit(longer, i) == has_bit(word, i) }
-  prove every i in 0..32 { has_bit(longer, count + i) == has_bit(token, i) }
 }
 
 // Moving the word's lowest bytes to the stream changes no bit.
@@ -53,12 +46,7 @@ proof fn flush_keeps_bits(stream: [u8], word: u64, longer: [u8], moved: Int) {
   claim have_same_bits(before, after, 8 * stream.size + 64)
   claim have_same_bits(before, longer, 8 * longer.size)
 
-  unfold with_word(stream, word)
-  unfold with_word(longer, word >> (8 * moved))
   prove every k in moved..8 { byte_of(word >> (8 * moved), k - moved) == byte_of(word, k) }
-  prove every i in stream.size..stream.size + 8 { before[i] == after[i] }
-  meaning.same_bytes_have_same_bits(before, after, stream.size + 8)
-  meaning.same_bytes_have_same_bits(before, longer, longer.size)
 }
 
 // Whether the stream's header and tokens, up to `bit`, stand for data[..count].
@@ -66,15 +54,6 @@ spec fn spells_start(stream: [u8], settings: Settings, bit: Int, data: [u8], cou
   meaning.is_boundary(stream, settings, bit, count)
     and count <= data.size
     and data[..count].is_prefix_of(meaning.outcome(stream, settings).bytes)
-}
-
-proof fn header_spells_nothing(stream: [u8], settings: Settings, data: [u8]) {
-  require stream.size > 0, low_bits.word_matches(format.to_header(settings), stream, 0, 0, 8)
-  claim spells_start(stream, settings, 8, data, 0)
-
-  low_bits.field_is_number(format.to_header(settings), stream, 0, 0, 8)
-  low_bits.byte_is_number(stream, 0)
-  meaning.header_decides(stream, settings)
 }
 
 proof fn literal_spells_byte(
@@ -95,10 +74,7 @@ proof fn literal_spells_byte(
   claim spells_start(after, settings, bit + literal_bits, data, at + 1)
 
   meaning.same_bits_keep_boundary(before, after, settings, bit, at)
-  low_bits.field_is_number(u64(token), after, bit, 0, 1)
-  low_bits.field_is_number(u64(token), after, bit, 1, 8)
   unfold meaning.token_at(after, settings, bit)
-  prove meaning.token_at(after, settings, bit) == :literal(data[at])
   meaning.step_from(after, settings, bit, at)
 }
 
@@ -135,8 +111,6 @@ proof fn match_spells_repeat(
   low_bits.field_is_number(token, after, bit, 0, 1)
   low_bits.field_is_number(token, after, bit, 1, settings.length_bits)
   low_bits.field_is_number(token, after, bit, 1 + settings.length_bits, settings.window_bits)
-  unfold meaning.token_at(after, settings, bit)
-  prove meaning.token_at(after, settings, bit) == :repeat(length, distance)
   meaning.step_from(after, settings, bit, at)
   same_repeat_gives_same_bytes(
     data,
@@ -167,10 +141,7 @@ proof fn end_spells_all(before: [u8], stream: [u8], settings: Settings, bit: Int
   claim meaning.spells(stream, settings, data)
 
   meaning.same_bits_keep_boundary(before, stream, settings, bit, data.size)
-  low_bits.field_is_number(1, stream, bit, 0, 1)
   low_bits.field_is_number(1, stream, bit, 1, settings.length_bits)
   low_bits.field_is_number(0, stream, end, 0, 8 * stream.size - end)
-  unfold meaning.token_at(stream, settings, bit)
-  prove meaning.token_at(stream, settings, bit) == :end
   meaning.step_from(stream, settings, bit, data.size)
 }
