@@ -317,7 +317,7 @@ fn Machine.run_fast(edit self, input: [u8], edit output: [u8], edit at: Cursor) 
     word = load_bits(input, bit)
     run_bits = ((word & literal_flags) | after_six_literals).trailing_zeros()
     proof {
-      loaded_bits_match(@history, input, bit)
+      loaded_bits_match(word, @history, input, bit)
       step_over_literals(word, stream, settings, first_bit + bit, offset + produced)
     }
 
@@ -334,7 +334,7 @@ fn Machine.run_fast(edit self, input: [u8], edit output: [u8], edit at: Cursor) 
     end = produced + min_length + code - 1
     if code == 0 or end + copy_size > output.size { break }
     proof {
-      loaded_bits_match(@history, input, bit)
+      loaded_bits_match(token, @history, input, bit)
       word_gives_token(token, 57, stream, settings, first_bit + bit)
       meaning.step_from(stream, settings, first_bit + bit, offset + produced)
     }

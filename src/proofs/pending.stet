@@ -91,13 +91,18 @@ proof fn word_gives_token(word: u64, count: Int, stream: [u8], settings: Setting
   }
 }
 
-proof fn loaded_bits_match(history: History, input: [u8], bit: Int) {
-  require 0 <= bit, bit / 8 + 8 <= input.size
+proof fn loaded_bits_match(word: u64, history: History, input: [u8], bit: Int) {
+  require 0 <= bit, bit / 8 + 8 <= input.size, word == input.load_le64(bit / 8) >> (bit % 8)
 
   (stream, first_bit) = (history.stream(input), 8 * history.consumed.size)
-  claim bit_stream.word_matches(load_bits(input, bit), stream, first_bit + bit, 0, 57)
+  claim bit_stream.word_matches(word, stream, first_bit + bit, 0, 57)
 
   bit_stream.shifted_load_matches(input, bit)
+
+  // The input's bits are the stream's. Without this, the search is too long for an importer.
+  prove every i in bit..bit + 57 {
+    bit_stream.bit_at(input, i) == bit_stream.bit_at(stream, first_bit + i)
+  }
 }
 
 // The fast path takes the literals that start a word all at once.
