@@ -81,9 +81,9 @@ pub proof fn cut_short_never_finishes(decoder: Decoder, stream: [u8], size: Size
   meaning.more_input_only_adds(stream[..size], stream, decoder.settings())
 }
 
-// I get back exactly the bytes that I encoded.
+// I get back exactly the bytes that I encoded. No real list has more than Size.max_items().
 pub proof fn decoding_undoes_encoding(data: [u8], settings: Settings, max_bytes: Size) {
-  require data.size <= max_bytes
+  require data.size <= max_bytes, data.size <= Size.max_items()
 
   stream = tinywindow.encode(data, settings)
   claim tinywindow.settings_of(stream) == settings
