@@ -62,17 +62,31 @@ bench/main.stet times the codec on its standard input. These are for 4 MB of sou
 | Tuning for 512 bytes, which tries 40 settings | 3.6 |
 
 ## What's proved
+src/meaning.stet says which bytes a stream stands for, as a plain reader that calls none of the codec. The decoder and the encoder are each proved against it, for every input and all 96 settings. The claims on one call are in tinywindow.stet and on `Decoder` in src/decoder.stet, and those on several are in proved.stet. The lemmas in src/proofs/ needn't be read.
+
+**Decoding**
+- A decoder produces exactly the bytes that its stream stands for, on its fast path and its careful one.
+- Those bytes, the way that the stream ends and the input that's consumed are the same however input and output are divided, and after a `reset` too. That holds for damaged streams as well.
+- A stream that's cut short gives some of its own bytes and then asks for more input. It never finishes, and `decode` calls it `truncated`.
+- A decoder asks for more input only when it has consumed all that it was given, and for more room only when the output is full and there's another byte. It consumes nothing after a stream's end, and once it has finished or failed, the next call says so again.
+- `decode` accepts exactly the whole, undamaged streams within `max_bytes`, and what its failures say is true.
 - `Decoder.decode` never allocates or frees, and `reset` never allocates.
-- No input can make `Decoder.decode` or `decode` panic or loop forever.
-- A decoder asks for more input only when it has consumed all that it was given, and for more room only when the output is full.
-- `decode` never returns more than `max_bytes`.
-- The tuner fails only if no candidate fits. Otherwise it picks one that fits, and by its own measure of size, none that fits is smaller, or as small with less memory. That its sizes and memory are the real ones is only tested.
+
+**Encoding**
+- Decoding returns the bytes that were encoded, whole or in any pieces.
+- No stream with the same settings that decodes to the data is shorter than the one `encode` writes. It grows by at most an eighth, plus 3 bytes.
+
+**Tuning**
+- `tune` fails only if no candidate fits, and then gives the least memory that would do, or says that there were none.
+- Otherwise it picks one that fits, and reports the size of the stream that `encode` writes with it. None that fits gives a smaller stream. A tie goes to less memory, and then to the earlier candidate.
+
+No input makes any of these calls panic or loop forever. Some indexes and sums in the encoder keep a test at run time, but each is proved to pass.
+
+The proofs assume that memory doesn't run out, and that Stet's own libraries meet their claims. They say nothing about speed, or about how much memory the encoder takes.
+
+A program that imports the package proves the decoder's claims again, which adds about half a minute to its first `stet prove`. slow/importer.sh checks that this works.
 
 ## What's only tested
-- Decoding returns the bytes that were encoded. The encoder and the decoder are each compared with a plain decoder that reads a bit at a time, at all 96 settings.
-- The decoded bytes are the same however input and output are divided, for whole and damaged streams alike.
-- A stream that's cut short never finishes.
-- The encoder's stream is the shortest possible, within the bound above, and the size that the tuner reported.
-- A built decoder takes exactly the reported memory. test/hosts.sh measures that at every setting, and needs a C compiler.
-
-Some indexes and sums in the encoder and the tuner are checked at run time.
+- A built decoder takes exactly the reported memory. The proofs only show that the tuner reports, and fits by, 40 bytes plus the window. test/hosts.sh measures the real thing at every setting, and needs a C compiler.
+- src/meaning.stet is the format that src/format.stet describes. The tests compare the codec with streams that were worked by hand, and with a second plain decoder, at all 96 settings.
+- `all_settings`, which the tuner tries by default, has each of the 96 once. The test tries them all.
