@@ -85,7 +85,14 @@ pub fn encode(data: [u8], settings: Settings = Settings {}) -> List<u8> {
 
 // Returns the settings that a stream was encoded with, from its first byte. Returns none if the
 // stream is empty, or that byte isn't a header.
-pub fn settings_of(stream: [u8]) -> Settings? { format.from_header(try stream.first()) }
+pub fn settings_of(stream: [u8]) -> Settings? {
+  // The claims on `decode` call this too, so it's held to the format's own header.
+  claim every settings: Settings {
+    (result == settings) == (stream.size > 0 and stream[0] == meaning.header(settings))
+  }
+
+  format.from_header(try stream.first())
+}
 
 pub type DecodeError =
   | truncated
