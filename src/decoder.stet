@@ -307,6 +307,7 @@ fn Machine.run_fast(edit self, input: [u8], edit output: [u8], edit at: Cursor) 
   spec (first_bit, offset) = (8 * @history.consumed.size, @history.produced.size)
   var bit: Int = 8 * at.consumed - @pending_bits, produced = at.produced
   while (bit >> 3) + fast_input <= input.size and produced + fast_output <= output.size {
+    // It only moves forward, and stays inside the input.
     invariant 8 * at.consumed - @pending_bits <= bit <= 8 * input.size
 
     // Each pass starts at a token of the stream, with all the bytes before it written.
@@ -434,6 +435,7 @@ inline fn Machine.refill(edit self, bits: Size, input: [u8], edit at: Cursor) ->
   claim result == (@pending_bits >= bits) and (result or at.consumed == input.size)
 
   while @pending_bits < bits {
+    // The pending bits are always the last ones that were consumed.
     invariant @has_pending(@stream(input), @consumed(at))
 
     byte = input.get(at.consumed) else return false

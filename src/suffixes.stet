@@ -196,6 +196,7 @@ fn place_valleys(
 
   var ends = copy starts[1..]
   for i, at in reverse valleys {
+    // The valleys that have been placed so far keep the order that they were given in.
     invariant has_valleys(text, slots, valleys, i)
 
     proof {
@@ -207,9 +208,6 @@ fn place_valleys(
       half_of(text, other) != half_of(text, at)
         or slots[other] < 0
         or slots[other] >= ends[text[at]]
-    } by {
-      placed_is_in_slot(text, order, slots, other)
-      if slots[other] >= 0 { free_slot_is_past(text, slots, slots[other]) }
     }
 
     slots = proof_only(slots.with_item_at(at, free_slot(text, slots, half_of(text, at))))
@@ -239,7 +237,6 @@ fn place_falling(
     cursors_start(text, slots, starts, 0)
     free_slot_fits(text, order, slots, last)
     cursor_moves(text, slots, fronts, starts.size - 1, 0, last)
-    forward_pass_starts(text, slots, free_slot(text, slots, half_of(text, last)))
   }
 
   slots = proof_only(slots.with_item_at(last, free_slot(text, slots, half_of(text, last))))
@@ -327,7 +324,6 @@ fn name_valleys(text: [i32], valleys: [i32], sorted: [i32]) -> (List<i32>, Size)
 
   // No two valleys are adjacent, so half of a valley's position is enough to identify it.
   var indexes = List.filled(text.size / 2, empty)
-  prove every at in valleys { 0 <= at / 2 < indexes.size } by { next_half(text, at) }
   for i, at in valleys {
     invariant every k in 0..i { indexes[valleys[k] / 2] == k }
 

@@ -111,21 +111,6 @@ spec fn placed(text: [i32], slots: [Int], half: Int) -> Int {
   count_placed(text, slots, half, text.size)
 }
 
-proof fn count_placed_fills_half(text: [i32], slots: [Int], half: Int, count: Int) {
-  require 0 <= count <= slots.size
-  decreases count
-
-  room = count_before(text, half + 1, count) - count_before(text, half, count)
-  claim count_placed(text, slots, half, count) <= room
-  claim (count_placed(text, slots, half, count) == room)
-    == every at in 0..count { half_of(text, at) != half or slots[at] >= 0 }
-  claim if every at in 0..count { half_of(text, at) != half or slots[at] < 0 } {
-    count_placed(text, slots, half, count) == 0
-  }
-
-  if count > 0 { count_placed_fills_half(text, slots, half, count - 1) }
-}
-
 // A half is full exactly when all of its suffixes have been placed.
 proof fn placed_fills_half(text: [i32], slots: [Int], half: Int) {
   require slots.size == text.size
@@ -137,8 +122,6 @@ proof fn placed_fills_half(text: [i32], slots: [Int], half: Int) {
   claim if every at in 0..text.size { half_of(text, at) != half or slots[at] < 0 } {
     placed(text, slots, half) == 0
   }
-
-  count_placed_fills_half(text, slots, half, text.size)
 }
 
 proof fn placed_adds_one(text: [i32], slots: [Int], at: Int, slot: Int, half: Int) {

@@ -81,14 +81,6 @@ spec fn is_forward_pass(text: [i32], slots: [Int], done: Int) -> Bool {
   }
 }
 
-proof fn forward_pass_starts(text: [i32], slots: [Int], slot: Int) {
-  require text.size > 0, slots.size == text.size, slot >= 0
-  require every at in 0..text.size { is_rising(text, at) or slots[at] < 0 }
-
-  after = slots.with_item_at(text.size - 1, slot)
-  claim is_forward_pass(text, after, 0)
-}
-
 proof fn forward_pass_steps(text: [i32], order: [i32], slots: [Int], done: Int) {
   require is_placement(text, order, slots), is_empty_elsewhere(text, order, slots)
   require 0 <= done < text.size, text.size < 1 << 31, is_forward_pass(text, slots, done)

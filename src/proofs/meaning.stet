@@ -28,9 +28,6 @@ pub proof fn same_bytes_have_same_bits(a: [u8], b: [u8], size: Int) {
 pub proof fn same_bits_give_same_token(a: [u8], b: [u8], settings: Settings, limit: Int, bit: Int) {
   require have_same_bits(a, b, limit), 0 <= bit, token_end(a, settings, bit) <= limit
   claim token_at(a, settings, bit) == token_at(b, settings, bit)
-
-  unfold token_at(b, settings, bit)
-  low_bits.same_bits_give_same_number(a, bit, b, bit, 1)
 }
 
 proof fn same_bits_read_alike(

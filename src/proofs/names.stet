@@ -126,8 +126,6 @@ proof fn naming_ends(
   require every i in 0..given.size { names[index_in(valleys, sorted[i])] == given[i] }
   claim are_names(text, valleys, names) and every i in 0..names.size { 0 <= names[i] < count }
   claim count < sorted.size or is_in_order(text, sorted)
-
-  unfold is_named_so_far(text, sorted, given, run, count)
 }
 
 proof fn names_sort_valleys(text: [i32], valleys: [i32], names: [i32], i: Int, j: Int) {

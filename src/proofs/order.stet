@@ -94,10 +94,7 @@ proof fn passes_induce(text: [i32], first_order: [i32], first: [Int], order: [i3
   prove every a in 0..text.size {
     every b in 0..text.size { pair_is_induced(text, first, slots, a, b) }
   } by {
-    if half_of(text, a) < half_of(text, b) {
-      halves_are_in_order(text, slots[a], slots[b])
-      halves_are_in_order(text, read_at(text, first, slots, a), read_at(text, first, slots, b))
-    }
+    if half_of(text, a) < half_of(text, b) { halves_are_in_order(text, slots[a], slots[b]) }
   }
 }
 
@@ -116,7 +113,7 @@ proof fn induced_is_sorted(
   decreases text.size - a
   claim is_less(text, a, b)
 
-  induced_pair(text, first, slots, a, b)
+  // Suffixes in different halves of buckets sort as those halves do.
   if half_of(text, a) < half_of(text, b) {
     halves_sort(text, a, b)
     return

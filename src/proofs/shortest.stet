@@ -32,10 +32,6 @@ spec fn longest_token(data: [u8], settings: Settings, at: Int) -> Int {
 proof fn match_is_longest_token(data: [u8], settings: Settings, at: Int, found: Match) {
   require found.is_longest(data, at, settings.window_size())
   claim longest_token(data, settings, at) == min(found.length, settings.max_length())
-
-  (window_size, limit) = (settings.window_size(), settings.max_length())
-  length = min(found.length, limit)
-  if length > 0 { prove repeats(data, at, at + length, found.distance) }
 }
 
 // The bits that the plan spends on data[at..].
@@ -88,13 +84,6 @@ proof fn fewer_bytes_never_cost_more(data: [u8], settings: Settings, at: Int, la
   }
 }
 
-// The format has no match that the settings' limits leave out.
-proof fn token_is_within_limits(stream: [u8], settings: Settings, bit: Int) {
-  claim if meaning.token_at(stream, settings, bit) is :repeat(length, distance) {
-    settings.min_length() <= length <= settings.max_length() and distance <= settings.window_size()
-  }
-}
-
 proof fn no_tokens_are_cheaper(stream: [u8], settings: Settings, data: [u8], bit: Int, at: Int) {
   require meaning.spells(stream, settings, data), meaning.is_boundary(stream, settings, bit, at)
   decreases 8 * stream.size - bit
@@ -104,7 +93,6 @@ proof fn no_tokens_are_cheaper(stream: [u8], settings: Settings, data: [u8], bit
   if meaning.is_last(stream, settings, 8 * stream.size, bit, at) { return }
   next = meaning.token_end(stream, settings, bit)
   if meaning.token_at(stream, settings, bit) is :repeat(length, distance) {
-    token_is_within_limits(stream, settings, bit)
     longest_repeat_is_longest(data, at, settings.window_size(), settings.max_length(), length)
     fewer_bytes_never_cost_more(data, settings, at + length, at + longest_token(data, settings, at))
     no_tokens_are_cheaper(stream, settings, data, next, at + length)
