@@ -69,8 +69,9 @@ src/meaning.stet says which bytes a stream stands for, as a plain reader that ca
 - Those bytes, the way that the stream ends and the input that's consumed are the same however input and output are divided, and after a `reset` too. That holds for damaged streams as well.
 - A stream that's cut short gives some of its own bytes and then asks for more input. It never finishes, and `decode` calls it `truncated`.
 - A decoder asks for more input only when it has consumed all that it was given, and for more room only when the output is full and there's another byte. It consumes nothing after a stream's end, and once it has finished or failed, the next call says so again.
+- `settings_of` returns the settings whose header starts the stream, and none if there aren't any.
 - `decode` accepts exactly the whole, undamaged streams within `max_bytes`, and what its failures say is true.
-- `Decoder.decode` never allocates or frees, and `reset` never allocates.
+- `Decoder.decode` never allocates or frees, and `reset` never allocates. The compiler checks that for this package's native code, and not for a JavaScript build or again in your program.
 
 **Encoding**
 - Decoding returns the bytes that were encoded, whole or in any pieces.
@@ -80,7 +81,7 @@ src/meaning.stet says which bytes a stream stands for, as a plain reader that ca
 - `tune` fails only if no candidate fits, and then gives the least memory that would do, or says that there were none.
 - Otherwise it picks one that fits, and reports the size of the stream that `encode` writes with it. None that fits gives a smaller stream. A tie goes to less memory, and then to the earlier candidate.
 
-No input makes any of these calls panic or loop forever. Some indexes and sums in the encoder keep a test at run time, but each is proved to pass.
+No input makes any of these calls panic or loop forever. Some indexes and sums in the encoder keep a test at run time, but each is proved to pass. `stet add` warns of two loops that may not terminate, but both are proved to end.
 
 The proofs assume that memory doesn't run out, and that Stet's own libraries meet their claims. They say nothing about speed, or about how much memory the encoder takes.
 
