@@ -76,7 +76,14 @@ proof fn word_gives_token(word: u64, count: Int, stream: [u8], settings: Setting
   code = length_code(word, settings)
   claim (word & 1 == 0) == (token is :literal(_))
   claim if word & 1 == 0 and count >= 9 { token == :literal(u8.wrap(word >> 1)) }
-  claim if word & 1 != 0 and count >= format.end_bits(settings) { (code == 0) == (token is :end) }
+
+  // A match's length is known before its distance. Without that, the search in `peek_token` is too
+  // long for an importer.
+  claim if word & 1 != 0 and count >= format.end_bits(settings) {
+    (code == 0) == (token is :end)
+      and if token is :repeat(length, _) { length == settings.min_length() + code - 1 }
+  }
+
   claim if word & 1 != 0 and count >= format.match_bits(settings) and code != 0 {
     token == :repeat(settings.min_length() + code - 1, distance_of(word, settings))
   }
