@@ -17,9 +17,25 @@ must terminate
 import local/tinywindow { Decoder }
 
 fn main() {
-  var decoder = Decoder(), output = [u8(0); 64]
-  Console.print(decoder.decode([0x48, 1], edit output).status.name)
+  data = "abcabcabc"
+  stream = tinywindow.encode(data, tinywindow.tune(data, memory_limit: 300).settings)
+  settings = tinywindow.settings_of(stream) else fail tinywindow.DecodeError.truncated
+  Console.print("{settings.window_size()} {settings.decoder_memory()}")
+  Console.print("{settings.min_length()} {settings.max_length()}")
+
+  var decoder = Decoder.new(settings), output = [u8(0); 64]
+  decoder.reset()
+  progress = decoder.decode(stream, edit output)
+  Console.print("{output[..progress.produced] == data} {tinywindow.decode(stream) == data}")
 }
 END
+
+# A `must` line covers only what the program calls, so it has to call every public function.
+names=$(stet doc --quiet "$package/tinywindow.stet" | sed -nE 's/^pub fn ([A-Za-z]+\.)?([a-z_]+)\(.*/\2/p')
+test -n "$names"
+for name in $names; do
+  grep -q "\.$name(" src/main.stet || { echo "the program doesn't call $name"; exit 1; }
+done
+
 stet release
-test "$(out/main)" = "finished"
+test "$(out/main | tail -n 1)" = "true true"
