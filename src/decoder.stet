@@ -278,7 +278,8 @@ fn Machine.run(edit self, input: [u8], edit output: [u8], edit at: Cursor) -> St
   }
 }
 
-spec fn Machine.bits_left(self, input: [u8], at: Cursor) -> Int {
+// This isn't a spec function, because an importer's `must terminate` can't see into one.
+fn Machine.bits_left(self, input: [u8], at: Cursor) -> Int {
   @pending_bits + 8 * (input.size - at.consumed)
 }
 
@@ -328,8 +329,9 @@ fn Machine.run_fast(edit self, input: [u8], edit output: [u8], edit at: Cursor) 
     bit += run_bits
     prove starts_with_data(output, produced, data, offset)
 
+    // A shorter run was stopped by a match or the end.
+    if run_bits == 6 * literal_bits { continue }
     token = load_bits(input, bit)
-    if token & 1 == 0 { continue }
     code = length_code(token, settings)
     distance = distance_of(token, settings)
     end = produced + min_length + code - 1

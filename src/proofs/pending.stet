@@ -119,7 +119,8 @@ proof fn step_over_literals(word: u64, stream: [u8], settings: Settings, bit: In
 
   run_bits = ((word & literal_flags) | after_six_literals).trailing_zeros()
   data = outcome(stream, settings).bytes
-  claim run_bits <= 54 and run_bits % 9 == 0 and (run_bits == 0) == (word & 1 == 1)
+  claim run_bits <= 54 and run_bits % 9 == 0
+  claim run_bits == 54 or bit_stream.bit_at(stream, bit + run_bits) == 1
   claim is_boundary(stream, settings, bit + run_bits, count + run_bits / 9)
   claim every k in 0..run_bits / 9 {
     count + k < data.size and data[count + k] == byte_of(literal_bytes(word), k)
