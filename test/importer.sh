@@ -12,6 +12,7 @@ stet new . tool empty
 stet add "$package" local/tinywindow
 rm -f src/main.tests
 cat > src/main.stet <<'END'
+must not panic
 must terminate
 
 import local/tinywindow { Decoder }
