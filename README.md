@@ -81,7 +81,7 @@ src/meaning.stet says which bytes a stream stands for, as a plain reader that ca
 - `tune` fails only if no candidate fits, and then gives the least memory that would do, or says that there were none.
 - Otherwise it picks one that fits, and reports the size of the stream that `encode` writes with it. None that fits gives a smaller stream. A tie goes to less memory, and then to the earlier candidate.
 
-No input makes any of these calls panic or loop forever. Some indexes, shifts and sums keep a test at run time, but each is proved to pass.
+No input makes any of these calls panic or loop forever. Some indexes, shifts and sums keep a test at run time, but each is proved to pass. A program that says `must not panic` and `must terminate` can make any of them, and test/importer.sh releases one that does.
 
 The proofs assume that memory doesn't run out, and that Stet's own libraries meet their claims. They say nothing about speed, or about how much memory the encoder takes.
 

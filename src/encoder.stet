@@ -1,4 +1,7 @@
 // Chooses between literals and matches, and writes them out.
+//
+// An importer's `must not panic` needs each index, shift and sum here to be safe by types and short
+// claims alone, so some of those repeat part of a longer claim. test/importer.sh checks that.
 
 part proofs/shortest, proofs/writer
 
@@ -87,7 +90,12 @@ pub fn stream_size(found: [Match], settings: Settings, data: ProofOnly<List<u8>>
 // two choices.
 fn cheapest_plan(found: [Match], settings: Settings, data: ProofOnly<List<u8>>) -> Plan {
   proved require are_longest(found, data, settings.window_size())
-  claim result.stream_size == shortest_size(data, settings) and result.uses_match.size == found.size
+  claim result.uses_match.size == found.size
+  claim every at in 0..found.size {
+    not result.uses_match[at] or found[at].length >= settings.min_length()
+  }
+
+  claim result.stream_size == shortest_size(data, settings)
   claim every at in 0..data.size { is_best_choice(data, settings, at, result.uses_match[at]) }
 
   (min_length, max_length) = (settings.min_length(), settings.max_length())
@@ -97,6 +105,13 @@ fn cheapest_plan(found: [Match], settings: Settings, data: ProofOnly<List<u8>>) 
   // The bits that it takes to encode everything from a position on.
   var costs = [0; cost_ring_size], cost = 0
   for at, longest in reverse found {
+    // Nothing costs more than literals would, and no chosen match is too short to write.
+    invariant 0 <= cost <= literal_bits * (found.size - at)
+    invariant costs.all(each => 0 <= each <= literal_bits * (found.size - at))
+    invariant every later in 0..found.size {
+      not uses_match[later] or found[later].length >= min_length
+    }
+
     invariant cost == fewest_bits(data, settings, at)
     invariant every later in at..at + cost_ring_size {
       costs[later % cost_ring_size] == fewest_bits(data, settings, later)
@@ -120,9 +135,9 @@ fn cheapest_plan(found: [Match], settings: Settings, data: ProofOnly<List<u8>>) 
   Plan { uses_match, stream_size: (header_bits + cost + format.end_bits(settings)).ceil_div(8) }
 }
 
-fn match_token(length: Size, distance: Size, settings: Settings) -> u64 {
+fn match_token(length: Size, distance: matches.Distance, settings: Settings) -> u64 {
   require settings.min_length() <= length <= settings.max_length()
-  require 1 <= distance <= settings.window_size()
+  proved require distance <= settings.window_size()
   claim is_match_token(result, length, distance, settings)
 
   length_code = u64(length - settings.min_length() + 1)
@@ -130,6 +145,7 @@ fn match_token(length: Size, distance: Size, settings: Settings) -> u64 {
 }
 
 data BitWriter { stream: List<u8> = [], pending: u64 = 0, pending_bits: Size = 0 }
+  where pending_bits < 32
 
 inline fn BitWriter.write(edit self, token: u64, bits: Size) {
   require bits <= 32

@@ -16,7 +16,9 @@ import ./suffixes
 const block_size = rank_set.capacity - largest_window - longest_match
 
 // A length of 0 means that nothing in the window matches.
-pub data Match { length: u16 = 0, distance: u16 = 0 }
+pub data Match { length: u16 = 0, distance: Distance = 1 }
+
+pub type Distance = u16 where it >= 1
 
 // Whether the `length` bytes at `at` repeat some that start in the window before them.
 pub spec fn can_repeat(data: [u8], at: Int, length: Int, window_size: Int) -> Bool {
@@ -35,7 +37,11 @@ pub spec fn are_longest(found: [Match], data: [u8], window_size: Int) -> Bool {
     and every at in 0..data.size { found[at].is_longest(data, at, window_size) }
 }
 
-pub type Finder { blocks: List<Block>, size: Size, pub readonly data: ProofOnly<List<u8>> }
+pub type Finder {
+  blocks: List<Block>,
+  pub readonly size: Size,
+  pub readonly data: ProofOnly<List<u8>>,
+}
   claim @size == @data.size and @blocks.size == @data.size.ceil_div(block_size)
   claim every i in 0..@blocks.size { @blocks[i].is_part_of(@data, i * block_size) }
 
@@ -46,6 +52,7 @@ type Block { text: List<u8>, start: Size, end: Size, order: List<i32>, ranks: Li
   claim are_inverses(@order, @ranks, @text.size) and are_ranks(@text, @ranks)
 
 pub fn Finder.new(data: [u8]) -> Finder {
+  claim result.size == data.size
   claim result.data == data
 
   Finder {
@@ -58,15 +65,17 @@ pub fn Finder.new(data: [u8]) -> Finder {
 // Returns a match for each byte of the data. None is longer than longest_match.
 pub fn Finder.longest(self, window_size: Size) -> List<Match> {
   require 1 <= window_size <= largest_window
+  claim result.size == @size
   claim are_longest(result, @data, window_size)
 
-  var found = List<Match>()
-  found.reserve(@size)
+  var found = List.filled(@size, Match {})
   for i, block in @blocks {
-    invariant found.size == min(i * block_size, @data.size)
-    invariant every at in 0..found.size { found[at].is_longest(@data, at, window_size) }
+    invariant every at in 0..min(i * block_size, @size) {
+      found[at].is_longest(@data, at, window_size)
+    }
 
-    block.add_matches(window_size, edit found)
+    offset = i * block_size
+    block.find_matches(window_size, edit found[offset..min(offset + block_size, @size)])
   }
 
   found
@@ -87,14 +96,10 @@ fn Block.new(data: [u8], offset: Size) -> Block {
   Block { text, start, end: min(start + block_size, text.size), order, ranks }
 }
 
-fn Block.add_matches(self, window_size: Size, edit found: List<Match>) {
-  spec offset = (old found).size
-
-  require 1 <= window_size <= largest_window
-  claim found.size == offset + @end - @start and (old found).is_prefix_of(found)
-  claim every i in offset..found.size {
-    found[i].is_longest(@text, i - offset + @start, window_size)
-  }
+// Sets a match for each of the block's own positions.
+fn Block.find_matches(self, window_size: Size, edit found: [Match]) {
+  require 1 <= window_size <= largest_window and found.size == @end - @start
+  claim every i in 0..found.size { found[i].is_longest(@text, @start + i, window_size) }
 
   var window = RankSet(@text.size)
   first = max(@start - window_size, 0)
@@ -108,9 +113,7 @@ fn Block.add_matches(self, window_size: Size, edit found: List<Match>) {
   for at in @start..@end {
     // The set has slid with the window, and each match so far is the longest.
     invariant window.room() >= @text.size and @is_window(window, at - window_size, at)
-    invariant every i in offset..found.size {
-      found[i].is_longest(@text, i - offset + @start, window_size)
-    }
+    invariant every i in 0..at - @start { found[i].is_longest(@text, @start + i, window_size) }
 
     // The last position's two matches are real, which is what lets `match_with` skip bytes.
     invariant @is_on_side(before, at - 1, window_size, true)
@@ -127,7 +130,7 @@ fn Block.add_matches(self, window_size: Size, edit found: List<Match>) {
     before = @match_with(lower, at, before)
     after = @match_with(higher, at, after)
     proof @neighbors_have_longest(lower, higher, before, after, at, window_size)
-    found.push(if before.length >= after.length { before } else { after })
+    found[at - @start] = if before.length >= after.length { before } else { after }
     window.add(rank)
     if at >= window_size { window.remove(@ranks[at - window_size]) }
   }
