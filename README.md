@@ -74,12 +74,13 @@ src/meaning.stet says which bytes a stream stands for, as a plain reader that ca
 - `Decoder.decode` never allocates or frees, and `reset` never allocates. The compiler checks that for this package's native code, and not for a JavaScript build or again in your program.
 
 **Encoding**
-- Decoding returns the bytes that were encoded, whole or in any pieces.
+- Decoding returns the bytes that were encoded, whole or in any pieces. With no `max_bytes`, no size is too large.
 - No stream with the same settings that decodes to the data is shorter than the one `encode` writes. It grows by at most an eighth, plus 3 bytes.
 
 **Tuning**
 - `tune` fails only if no candidate fits, and then gives the least memory that would do, or says that there were none.
 - Otherwise it picks one that fits, and reports the size of the stream that `encode` writes with it. None that fits gives a smaller stream. A tie goes to less memory, and then to the earlier candidate.
+- Without a list of candidates, that's so of all 96 settings.
 
 No input makes any of these calls panic or loop forever. Some indexes, shifts and sums keep a test at run time, but each is proved to pass. A program that says `must not panic` and `must terminate` can make any of them, and test/importer.sh releases one that does.
 
@@ -90,4 +91,3 @@ A program that imports the package proves the decoder's claims again, which adds
 ## What's only tested
 - A built decoder takes exactly the reported memory. The proofs only show that the tuner reports, and fits by, 40 bytes plus the window. test/hosts.sh measures the real thing at every setting, and needs a C compiler.
 - src/meaning.stet is the format that src/format.stet describes. The tests compare the codec with streams that were worked by hand, and with a second plain decoder, at all 96 settings.
-- `all_settings`, which the tuner tries by default, has each of the 96 once. The test tries them all.

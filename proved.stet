@@ -90,6 +90,12 @@ pub proof fn decoding_undoes_encoding(data: [u8], settings: Settings, max_bytes:
   claim tinywindow.decode(stream, max_bytes) == data
 }
 
+// That's so with the default settings and limit, whatever the data's size.
+pub proof fn defaults_round_trip(data: [u8]) {
+  require data.size <= Size.max_items()
+  claim tinywindow.decode(tinywindow.encode(data)) == data
+}
+
 // That's so in any pieces too. Whatever is stored after the stream is left unconsumed.
 pub proof fn decoding_in_pieces_undoes_encoding(
   decoder: Decoder,
@@ -131,6 +137,15 @@ pub proof fn encoding_is_shortest(stream: [u8], max_bytes: Size) {
   if tinywindow.decode(stream, max_bytes) returns data {
     encoder.no_stream_is_shorter(stream, settings, data)
   }
+}
+
+// Unless it's given a list, the tuner overlooks no settings that fit.
+pub proof fn tuning_tries_everything(sample: [u8], memory_limit: Int, other: Settings) {
+  require other.decoder_memory() <= memory_limit
+  claim tinywindow.tune(sample, memory_limit).encoded_size <= tinywindow.encode(sample, other).size
+
+  // The list has the 12 window sizes for each length in turn.
+  prove tinywindow.all_settings[12 * (Int(other.length_bits) - 1) + other.window_bits - 4] == other
 }
 
 // An output of exactly the data's size is enough to finish.
