@@ -90,4 +90,5 @@ A program that imports the package proves the decoder's claims again, which adds
 
 ## What's only tested
 - A built decoder takes exactly the reported memory. The proofs only show that the tuner reports, and fits by, 40 bytes plus the window. test/hosts.sh measures the real thing at every setting, and needs a C compiler.
+- `decode` refuses a stream that's over `max_bytes` without first taking the memory for it. test/hosts.sh measures that too.
 - src/meaning.stet is the format that src/format.stet describes. The tests compare the codec with streams that were worked by hand, and with a second plain decoder, at all 96 settings.

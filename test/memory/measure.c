@@ -35,6 +35,13 @@ static void measure(probe_Settings settings) {
   assert(progress.status == probe_Status_finished && produced == sizeof table);
   assert(allocated == 0);
 
+  // A whole stream that's over its limit takes only the window and a list that grows to the limit.
+  for (int64_t max_bytes = 0; max_bytes <= 20000; max_bytes += 10000) {
+    allocated = 0;
+    assert(probe_is_too_large((probe_Bytes){stream.data, stream.size}, max_bytes));
+    assert(allocated <= (size_t)(probe_decoder_memory(&settings) + 2 * max_bytes));
+  }
+
   probe_drop_Decoder(&decoder);
   probe_drop_U8List(&stream);
 }

@@ -11,3 +11,8 @@ export fn new_decoder(settings: Settings) -> Decoder { Decoder(settings) }
 export fn decode(edit decoder: Decoder, input: [u8], edit output: [u8]) -> Progress {
   decoder.decode(input, edit output) catch _ { panic("the stream came from the encoder") }
 }
+
+export fn is_too_large(stream: [u8], max_bytes: Size) -> Bool {
+  _ = tinywindow.decode(stream, max_bytes) catch e { return e is :too_large(_) }
+  false
+}
