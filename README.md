@@ -46,7 +46,9 @@ src/format.stet describes the stream. It has no checksum, so a flipped bit can g
 ## Settings and memory
 `Settings { window_bits: 8, length_bits: 4 }` is the default. `window_bits` is from 4 to 15, and `length_bits`, which sets the longest repeat, is from 1 to 8.
 
-In a native build, a decoder takes 40 bytes and its window of 2^`window_bits`. That leaves out your buffers, the allocator's bookkeeping for one block, and the stack, of which a call from C took about 600 bytes on x86-64.
+In a native build, a decoder takes 40 bytes and its window of 2^`window_bits`. That leaves out your buffers, the allocator's bookkeeping for one block, and the stack, of which a call from C took about 600 bytes on x86-64. The whole-stream `decode` takes about 17 KB of stack.
+
+Stet builds native code only for 64-bit processors so far, and the window needs a heap.
 
 The encoder and the tuner are for the build machine, and take about 20 times the data's size in memory.
 
@@ -67,11 +69,11 @@ src/meaning.stet says which bytes a stream stands for, as a plain reader that ca
 **Decoding**
 - A decoder produces exactly the bytes that its stream stands for, on its fast path and its careful one.
 - Those bytes, the way that the stream ends and the input that's consumed are the same however input and output are divided, and after a `reset` too. That holds for damaged streams as well.
-- A stream that's cut short gives some of its own bytes and then asks for more input. It never finishes, and `decode` calls it `truncated`.
+- A stream that's cut short gives some of its own bytes and then asks for more input. It never finishes, and `decode` calls it `truncated` if the whole would have been accepted.
 - A decoder asks for more input only when it has consumed all that it was given, and for more room only when the output is full and there's another byte. It consumes nothing after a stream's end, and once it has finished or failed, the next call says so again.
 - `settings_of` returns the settings whose header starts the stream, and none if there aren't any.
 - `decode` accepts exactly the whole, undamaged streams within `max_bytes`, and what its failures say is true.
-- `Decoder.decode` never allocates or frees, and `reset` never allocates. The compiler checks that for this package's native code, and not for a JavaScript build or again in your program.
+- `Decoder.decode` never allocates or frees, and `reset` never allocates. The compiler checks that for this package's native code, and not for a JavaScript build. To have it checked in your program, put `claim never allocates` on the function that calls them.
 
 **Encoding**
 - Decoding returns the bytes that were encoded, whole or in any pieces. With no `max_bytes`, no size is too large.
@@ -86,7 +88,7 @@ No input makes any of these calls panic or loop forever. Some indexes, shifts an
 
 The proofs assume that memory doesn't run out, and that Stet's own libraries meet their claims. They say nothing about speed, or about how much memory the encoder takes.
 
-A program that imports the package proves the decoder's claims again, which adds about half a minute to its first `stet prove`. slow/importer.sh checks that this works.
+A program that imports the package proves the decoder's claims again, which adds about half a minute to its first `stet prove`. test/importer.sh checks that this works, and slow/importer.sh that the example above and `stet prove deps` do.
 
 ## What's only tested
 - A built decoder takes exactly the reported memory. The proofs only show that the tuner reports, and fits by, 40 bytes plus the window. test/hosts.sh measures the real thing at every setting, and needs a C compiler.
