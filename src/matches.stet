@@ -70,6 +70,7 @@ pub fn Finder.longest(self, window_size: Size) -> List<Match> {
 
   var found = List.filled(@size, Match {})
   for i, block in @blocks {
+    // The blocks so far have set their own positions' matches.
     invariant every at in 0..min(i * block_size, @size) {
       found[at].is_longest(@data, at, window_size)
     }
@@ -111,13 +112,15 @@ fn Block.find_matches(self, window_size: Size, edit found: [Match]) {
 
   var before = Match {}, after = Match {}
   for at in @start..@end {
-    // The set has slid with the window, and each match so far is the longest.
+    // The set has slid with the window.
     invariant window.room() >= @text.size and @is_window(window, at - window_size, at)
+
+    // Each match so far is the longest.
     invariant every i in 0..at - @start { found[i].is_longest(@text, @start + i, window_size) }
 
     // The last position's two matches are real, which is what lets `match_with` skip bytes.
     invariant @is_on_side(before, at - 1, window_size, true)
-    invariant @is_on_side(after, at - 1, window_size, false)
+      and @is_on_side(after, at - 1, window_size, false)
 
     rank = @ranks[at]
     (lower, higher) = (window.before(rank), window.after(rank))
