@@ -1,24 +1,31 @@
 # Notes
 
 ## Open questions
-- **Whose memory does the tuner limit?** We took it to be the decoder's, since that's what runs on the device: its state and its window. The call stack, the allocator's bookkeeping and the caller's buffers aren't counted. A call takes about 600 bytes of stack on x86-64, which is twice the default decoder, so a device with 300 bytes free in all can't run it. The alternative is to add a figure for the stack, which would vary with the processor and so wouldn't be exact.
-- **Does the encoder have to run on the device too?** The spec asks only the decoder to be small and to pause, so the encoder and the tuner take all of their data at once, and use memory freely.
-- **Which devices must it run on?** Stet has no target yet for a microcontroller or any other 32-bit processor. The decoder also takes its window from the heap at setup, so it can't go in a build that has none. The alternative is a window whose size is fixed when the program is built.
-- **Should a stream have a checksum?** The spec asks for none, so damage is seldom noticed: in 4 KB of source code, 94% of single flipped bits gave wrong bytes and no failure. A checksum would add a few bytes to each stream and to the decoder, and change the format.
-- **May a call spoil its output beyond the bytes that it produced?** We let it, so that it can write a word at a time. That harms a caller whose output slice runs on over other data. The alternative is exact writes, which are slower with large buffers.
+None.
 
 ## Rules that must always hold
 1. I get back exactly the bytes that I encoded.
 2. The decoded bytes are the same however I divide the input and the output, even one byte at a time.
 3. The decoder never allocates after setup.
 4. No stream, however damaged, crashes or hangs the decoder, and one that's cut short never passes as whole.
-5. The tuner picks the smallest result among the tried settings that fit my limit.
+5. The tuner picks the smallest result among the tried settings that fit my limit, so allowing differences never makes my result larger.
 6. The memory that the tuner reports is exactly what the decoder takes.
+7. Every byte that the decoder hands me is my data's own byte and never a difference, wherever it pauses, and also when the stream then turns out to be cut short.
+8. Settings without differences give the same stream in the same memory as they did before there were differences, and every stream written so far still decodes.
 
 ## Other rules
+- The memory limit covers what the decoder keeps between calls, and not the stack or my buffers.
+- The encoder and the tuner run on the build machine.
+- Stet's 64-bit targets are enough, and setup may use the heap.
+- There's no checksum, since a firmware image is checked as a whole.
+- A call may overwrite all of the output that it's given.
+- Differences may add at most stride × passes + 8 bytes to a decoder's memory.
+- Without a list, the tuner's candidates are the 96 settings without differences, then those with one pass by rising stride, and then those with two. Each group of 96 is ordered by length size, and then by window size.
 - When settings give equally small results, the tuner picks the one with less memory, and then the earlier candidate.
 - When no settings fit, the tuner's failure gives the least memory that would do.
-- A decoder refuses a stream that was encoded with other settings, even if its window is large enough.
+- A decoder refuses a stream that was encoded with other settings, even if its window is large enough. That's a wrong header, at the first byte that differs, which counts as consumed.
+- A decoder may pause between the two bytes of a header.
+- To the whole-stream `decode`, a valid first byte of a two-byte header, alone, is cut short, and a second byte that's no ordinary header is a wrong header at byte 1.
 - A decoder leaves any bytes after the stream's end unconsumed, so streams can be stored back to back. The whole-stream `decode` refuses them.
 - An output of exactly the data's size is enough to reach `:finished`.
 - Once a stream has finished or failed, further calls say so again and consume nothing, until `reset`.
