@@ -77,8 +77,8 @@ pub fn encode(data: [u8], settings: Settings = Settings {}) -> List<u8> {
   claim result.size <= data.size + data.size / 8 + 3
 
   // The stream stands for the data, and no stream that does is shorter.
-  claim meaning.spells(result, settings, data)
-  claim result.size == encoder.shortest_size(data, settings)
+  claim meaning.spells(result, meaning.widths_of(settings), data)
+  claim result.size == encoder.shortest_size(data, meaning.widths_of(settings))
 
   encoder.encode(data, settings)
 }
@@ -88,7 +88,8 @@ pub fn encode(data: [u8], settings: Settings = Settings {}) -> List<u8> {
 pub fn settings_of(stream: [u8]) -> Settings? {
   // The claims on `decode` call this too, so it's held to the format's own header.
   claim every settings: Settings {
-    (result == settings) == (stream.size > 0 and stream[0] == meaning.header(settings))
+    (result == settings)
+      == (stream.size > 0 and stream[0] == meaning.header(meaning.widths_of(settings)))
   }
 
   format.from_header(try stream.first())
@@ -115,7 +116,7 @@ pub DecodeError is Shown {
 pub fn decode(stream: [u8], max_bytes: Size = system.default_decode_limit) -> List<u8>
     fails DecodeError {
   // If the first byte isn't a header, it's wrong for any settings.
-  spec whole = meaning.outcome(stream, settings_of(stream) else Settings {})
+  spec whole = meaning.outcome(stream, meaning.widths_of(settings_of(stream) else Settings {}))
 
   claim never panics
   claim terminates

@@ -6,7 +6,7 @@
 part proofs/decoder, proofs/pending, proofs/window
 
 import cursor/low_bits as bit_stream
-import ./format { Damage, Settings, header_bits, literal_bits }
+import ./format { Damage, Settings, Widths, header_bits, literal_bits }
 import ./meaning { is_boundary, outcome, repeats, token_at, token_end }
 
 // The fast path reads up to six literals from one word. These are the bits that start them, and the
@@ -46,7 +46,9 @@ pub spec fn Decoder.all_consumed(self) -> [u8] { @machine.history.consumed }
 
 pub spec fn Decoder.all_produced(self) -> [u8] { @machine.history.produced }
 
-pub spec fn Decoder.settings(self) -> Settings { @machine.settings }
+pub spec fn Decoder.settings(self) -> Settings {
+  Settings { window_bits: @machine.widths.window_bits, length_bits: @machine.widths.length_bits }
+}
 
 // Everything that's kept between calls. The fields are in order of size, so that there's no padding
 // between them, and Settings.decoder_memory has to change if their total does.
@@ -60,10 +62,10 @@ type Machine {
   is_past_header: Bool = false,
   // Whether the window has been filled, and window_next has started over.
   has_wrapped: Bool = false,
-  settings: Settings,
+  widths: Widths,
   history: ProofOnly<History> = proof_only(History {}),  // This takes one byte.
 }
-  where window.size == settings.window_size()
+  where window.size == widths.window_size()
     and window_next < window.size
     and match_distance <= window.size
 
@@ -84,7 +86,8 @@ pub fn Decoder.new(settings: Settings = Settings {}) -> Decoder {
     and result.all_consumed() == []
     and result.all_produced() == []
 
-  Decoder { machine: Machine { window: List.filled(settings.window_size(), u8(0)), settings } }
+  widths = settings.widths()
+  Decoder { machine: Machine { window: List.filled(widths.window_size(), u8(0)), widths } }
 }
 
 // Gets ready for a new stream with the same settings.
@@ -102,7 +105,7 @@ pub fn Decoder.reset(edit self) {
 // afterward. Once a stream has finished or failed, later calls say so again, until `reset`.
 pub fn Decoder.decode(edit self, input: [u8], edit output: [u8]) -> Progress fails Damaged {
   // What the stream means as far as this input goes, however earlier calls divided it.
-  spec whole = outcome((old self).all_consumed() + input, (old self).settings())
+  spec whole = outcome((old self).all_consumed() + input, meaning.widths_of((old self).settings()))
 
   claim never allocates
   claim never frees
@@ -220,7 +223,7 @@ fn Machine.run(edit self, input: [u8], edit output: [u8], edit at: Cursor) -> St
   if not @is_past_header {
     if not @refill(header_bits, input, edit at) { return :needs_input }
     proof pending_is_header(@pending, @stream(input))
-    if @pending != format.to_header(@settings) { fail :wrong_header }
+    if @pending != format.to_header(@widths) { fail :wrong_header }
     @drop_bits(header_bits)
     @is_past_header = true
   }
@@ -250,10 +253,10 @@ fn Machine.run(edit self, input: [u8], edit output: [u8], edit at: Cursor) -> St
     if @can_run_fast(input, output, at) { @run_fast(input, edit output, edit at) }
 
     spec (bit, count) = (@bit(@consumed(at)), @produced(at))
-    proof meaning.step_from(@stream(input), @settings, bit, count)
+    proof meaning.step_from(@stream(input), @widths, bit, count)
     token = @peek_token(input, edit at) else return :needs_input
     proof {
-      width = token_end(@stream(input), @settings, bit) - bit
+      width = token_end(@stream(input), @widths, bit) - bit
       shift_drops_pending(@pending, @pending_bits, @stream(input), bit, width)
     }
 
@@ -268,10 +271,10 @@ fn Machine.run(edit self, input: [u8], edit output: [u8], edit at: Cursor) -> St
         prove (distance > @window_filled() + at.produced) == (distance > count)
         if distance > @window_filled() + at.produced { fail :bad_distance }
         (@match_left, @match_distance) = (length, distance)
-        @drop_bits(format.match_bits(@settings))
+        @drop_bits(format.match_bits(@widths))
       }
       :end => {
-        if @pending >> format.end_bits(@settings) != 0 { fail :bad_padding }
+        if @pending >> format.end_bits(@widths) != 0 { fail :bad_padding }
         return :finished
       }
     }
@@ -302,8 +305,8 @@ fn Machine.run_fast(edit self, input: [u8], edit output: [u8], edit at: Cursor) 
   claim @bits_left(input, at) <= (old self).bits_left(input, old at)
   claim @is_partway(input, output, at)
 
-  settings = @settings
-  (min_length, match_bits) = (settings.min_length(), format.match_bits(settings))
+  widths = @widths
+  (min_length, match_bits) = (widths.min_length(), format.match_bits(widths))
   spec (stream, data) = (@stream(input), @data(input))
   spec (first_bit, offset) = (8 * @history.consumed.size, @history.produced.size)
   var bit: Int = 8 * at.consumed - @pending_bits, produced = at.produced
@@ -312,7 +315,7 @@ fn Machine.run_fast(edit self, input: [u8], edit output: [u8], edit at: Cursor) 
     invariant 8 * at.consumed - @pending_bits <= bit <= 8 * input.size
 
     // Each pass starts at a token of the stream, with all the bytes before it written.
-    invariant is_boundary(stream, settings, first_bit + bit, offset + produced)
+    invariant is_boundary(stream, widths, first_bit + bit, offset + produced)
     invariant starts_with_data(output, produced, data, offset)
     decreases 8 * input.size - bit
 
@@ -320,7 +323,7 @@ fn Machine.run_fast(edit self, input: [u8], edit output: [u8], edit at: Cursor) 
     run_bits = ((word & literal_flags) | after_six_literals).trailing_zeros()
     proof {
       loaded_bits_match(word, @history, input, bit)
-      step_over_literals(word, stream, settings, first_bit + bit, offset + produced)
+      step_over_literals(word, stream, widths, first_bit + bit, offset + produced)
     }
 
     output.store_le64(produced, literal_bytes(word))
@@ -332,14 +335,14 @@ fn Machine.run_fast(edit self, input: [u8], edit output: [u8], edit at: Cursor) 
     // A shorter run was stopped by a match or the end.
     if run_bits == 6 * literal_bits { continue }
     token = load_bits(input, bit)
-    code = length_code(token, settings)
-    distance = distance_of(token, settings)
+    code = length_code(token, widths)
+    distance = distance_of(token, widths)
     end = produced + min_length + code - 1
     if code == 0 or end + copy_size > output.size { break }
     proof {
       loaded_bits_match(token, @history, input, bit)
-      word_gives_token(token, 57, stream, settings, first_bit + bit)
-      meaning.step_from(stream, settings, first_bit + bit, offset + produced)
+      word_gives_token(token, 57, stream, widths, first_bit + bit)
+      meaning.step_from(stream, widths, first_bit + bit, offset + produced)
     }
 
     if distance <= produced {
@@ -395,7 +398,7 @@ inline fn copy_loosely(edit output: [u8], start: Size, end: Size, distance: Dist
 // Consumes only the bytes that the next token needs. Returns none if the input ends first.
 inline fn Machine.peek_token(edit self, input: [u8], edit at: Cursor) -> Token? {
   spec bit = (old self).bit((old self).consumed(old at))
-  spec end = token_end((old self).stream(input), old @settings, bit)
+  spec end = token_end((old self).stream(input), old @widths, bit)
 
   proved require at.consumed <= input.size
   proved require @has_pending(@stream(input), @consumed(at))
@@ -404,26 +407,26 @@ inline fn Machine.peek_token(edit self, input: [u8], edit at: Cursor) -> Token? 
   claim @has_pending(@stream(input), @consumed(at))
   claim @bit(@consumed(at)) == bit and 8 * @consumed(at) < end + 8
   claim if result is some(token) {
-    token.is_same(token_at(@stream(input), @settings, bit)) and end <= bit + @pending_bits
+    token.is_same(token_at(@stream(input), @widths, bit)) and end <= bit + @pending_bits
   } else {
     at.consumed == input.size and end > bit + @pending_bits
   }
 
   if not @refill(1, input, edit at) { return none }
-  proof word_gives_token(@pending, @pending_bits, @stream(input), @settings, bit)
+  proof word_gives_token(@pending, @pending_bits, @stream(input), @widths, bit)
   if @pending & 1 == 0 {
     if not @refill(literal_bits, input, edit at) { return none }
-    proof word_gives_token(@pending, @pending_bits, @stream(input), @settings, bit)
+    proof word_gives_token(@pending, @pending_bits, @stream(input), @widths, bit)
     return :literal(u8.wrap(@pending >> 1))
   }
 
-  if not @refill(format.end_bits(@settings), input, edit at) { return none }
-  proof word_gives_token(@pending, @pending_bits, @stream(input), @settings, bit)
-  code = length_code(@pending, @settings)
+  if not @refill(format.end_bits(@widths), input, edit at) { return none }
+  proof word_gives_token(@pending, @pending_bits, @stream(input), @widths, bit)
+  code = length_code(@pending, @widths)
   if code == 0 { return :end }
-  if not @refill(format.match_bits(@settings), input, edit at) { return none }
-  proof word_gives_token(@pending, @pending_bits, @stream(input), @settings, bit)
-  :repeat(u16(@settings.min_length() + code - 1), distance_of(@pending, @settings))
+  if not @refill(format.match_bits(@widths), input, edit at) { return none }
+  proof word_gives_token(@pending, @pending_bits, @stream(input), @widths, bit)
+  :repeat(u16(@widths.min_length() + code - 1), distance_of(@pending, @widths))
 }
 
 // Consumes bytes until `bits` bits are pending. Returns false if the input ends first.
@@ -455,12 +458,12 @@ inline fn Machine.drop_bits(edit self, bits: Size) {
   @pending_bits -= u8(bits)
 }
 
-inline fn length_code(token: u64, settings: Settings) -> Size {
-  low_bits(token >> 1, settings.length_bits)
+inline fn length_code(token: u64, widths: Widths) -> Size {
+  low_bits(token >> 1, widths.length_bits)
 }
 
-inline fn distance_of(token: u64, settings: Settings) -> Distance {
-  u16(low_bits(token >> (1 + settings.length_bits), settings.window_bits) + 1)
+inline fn distance_of(token: u64, widths: Widths) -> Distance {
+  u16(low_bits(token >> (1 + widths.length_bits), widths.window_bits) + 1)
 }
 
 inline fn low_bits(word: u64, count: u8) -> Size { Int(word & ((u64(1) << count) - 1)) }

@@ -6,7 +6,7 @@
 part proofs/shortest, proofs/writer
 
 import cursor/low_bits { bit_at }
-import ./format { Settings, header_bits, literal_bits }
+import ./format { Settings, Widths, header_bits, literal_bits }
 import ./matches { Finder, Match, are_longest }
 import ./meaning { have_same_bits, repeats }
 
@@ -17,43 +17,49 @@ const cost_ring_size = 512
 data Plan { uses_match: List<Bool>, stream_size: Size }
 
 // The size of the shortest stream for this data, as `no_stream_is_shorter` proves.
-pub spec fn shortest_size(data: [u8], settings: Settings) -> Int {
+pub spec fn shortest_size(data: [u8], widths: Widths) -> Int {
   opaque
 
   claim 0 <= result <= data.size + data.size / 8 + 3
 
-  (header_bits + fewest_bits(data, settings, 0) + format.end_bits(settings) + 7) / 8
+  (header_bits + fewest_bits(data, widths, 0) + format.end_bits(widths) + 7) / 8
 }
 
 // Returns a stream that's as short as any that these settings allow.
 pub fn encode(data: [u8], settings: Settings) -> List<u8> {
-  claim meaning.spells(result, settings, data)
-  claim result.size == shortest_size(data, settings)
+  claim meaning.spells(result, meaning.widths_of(settings), data)
+  claim result.size == shortest_size(data, meaning.widths_of(settings))
 
-  found = Finder(data).longest(settings.window_size())
-  plan = cheapest_plan(found, settings, proof_only(data))
+  encode_ordinary(data, settings.widths())
+}
+
+fn encode_ordinary(data: [u8], widths: Widths) -> List<u8> {
+  claim meaning.spells(result, widths, data)
+  claim result.size == shortest_size(data, widths)
+
+  found = Finder(data).longest(widths.window_size())
+  plan = cheapest_plan(found, widths, proof_only(data))
   var writer = BitWriter {}
   writer.stream.reserve(plan.stream_size)
-  writer.write(format.to_header(settings), header_bits)
+  writer.write(format.to_header(widths), header_bits)
 
   var at = 0
   while at < data.size {
-    invariant writer.is_tidy()
-      and spells_start(writer.bytes(), settings, writer.position(), data, at)
-    invariant writer.position() + fewest_bits(data, settings, at)
-      == header_bits + fewest_bits(data, settings, 0)
+    invariant writer.is_tidy() and spells_start(writer.bytes(), widths, writer.position(), data, at)
+    invariant writer.position() + fewest_bits(data, widths, at)
+      == header_bits + fewest_bits(data, widths, 0)
     decreases data.size - at
 
     spec (before, bit) = (writer.bytes(), writer.position())
     if plan.uses_match[at] {
-      proof match_is_longest_token(data, settings, at, found[at])
-      (length, distance) = (min(Int(found[at].length), settings.max_length()), found[at].distance)
-      token = match_token(length, distance, settings)
-      writer.write(token, format.match_bits(settings))
+      proof match_is_longest_token(data, widths, at, found[at])
+      (length, distance) = (min(Int(found[at].length), widths.max_length()), found[at].distance)
+      token = match_token(length, distance, widths)
+      writer.write(token, format.match_bits(widths))
       proof match_spells_repeat(
         before,
         writer.bytes(),
-        settings,
+        widths,
         bit,
         data,
         at,
@@ -64,42 +70,42 @@ pub fn encode(data: [u8], settings: Settings) -> List<u8> {
       at += length
     } else {
       writer.write(u64(data[at]) << 1, literal_bits)
-      proof literal_spells_byte(before, writer.bytes(), settings, bit, data, at)
+      proof literal_spells_byte(before, writer.bytes(), widths, bit, data, at)
       at += 1
     }
   }
 
   spec (before, bit) = (writer.bytes(), writer.position())
-  writer.write(1, format.end_bits(settings))
+  writer.write(1, format.end_bits(widths))
   stream = writer.finish()
-  proof end_spells_all(before, stream, settings, bit, data)
+  proof end_spells_all(before, stream, widths, bit, data)
 
   stream
 }
 
-// The size of the stream that `encode` would write, given the matches in the settings' window.
-pub fn stream_size(found: [Match], settings: Settings, data: ProofOnly<List<u8>>) -> Size {
-  proved require are_longest(found, data, settings.window_size())
-  claim result == shortest_size(data, settings)
+// The size of the stream that `encode` would write, given the matches in the widths' window.
+pub fn stream_size(found: [Match], widths: Widths, data: ProofOnly<List<u8>>) -> Size {
+  proved require are_longest(found, data, widths.window_size())
+  claim result == shortest_size(data, widths)
 
-  cheapest_plan(found, settings, data).stream_size
+  cheapest_plan(found, widths, data).stream_size
 }
 
 // Works back from the end. Every match costs the same, and min_length is chosen so that encoding
 // fewer bytes never costs more. So a match is never worth cutting short, and each position has only
 // two choices.
-fn cheapest_plan(found: [Match], settings: Settings, data: ProofOnly<List<u8>>) -> Plan {
-  proved require are_longest(found, data, settings.window_size())
+fn cheapest_plan(found: [Match], widths: Widths, data: ProofOnly<List<u8>>) -> Plan {
+  proved require are_longest(found, data, widths.window_size())
   claim result.uses_match.size == found.size
   claim every at in 0..found.size {
-    not result.uses_match[at] or found[at].length >= settings.min_length()
+    not result.uses_match[at] or found[at].length >= widths.min_length()
   }
 
-  claim result.stream_size == shortest_size(data, settings)
-  claim every at in 0..data.size { is_best_choice(data, settings, at, result.uses_match[at]) }
+  claim result.stream_size == shortest_size(data, widths)
+  claim every at in 0..data.size { is_best_choice(data, widths, at, result.uses_match[at]) }
 
-  (min_length, max_length) = (settings.min_length(), settings.max_length())
-  match_bits = format.match_bits(settings)
+  (min_length, max_length) = (widths.min_length(), widths.max_length())
+  match_bits = format.match_bits(widths)
   var uses_match = List.filled(found.size, false)
 
   // The bits that it takes to encode everything from a position on.
@@ -112,16 +118,16 @@ fn cheapest_plan(found: [Match], settings: Settings, data: ProofOnly<List<u8>>) 
       not uses_match[later] or found[later].length >= min_length
     }
 
-    invariant cost == fewest_bits(data, settings, at)
+    invariant cost == fewest_bits(data, widths, at)
     invariant every later in at..at + cost_ring_size {
-      costs[later % cost_ring_size] == fewest_bits(data, settings, later)
+      costs[later % cost_ring_size] == fewest_bits(data, widths, later)
     }
 
     invariant every later in at..data.size {
-      is_best_choice(data, settings, later, uses_match[later])
+      is_best_choice(data, widths, later, uses_match[later])
     }
 
-    proof match_is_longest_token(data, settings, at, longest)
+    proof match_is_longest_token(data, widths, at, longest)
 
     length = min(Int(longest.length), max_length)
     by_match = match_bits + costs[(at + length) % cost_ring_size]
@@ -132,16 +138,16 @@ fn cheapest_plan(found: [Match], settings: Settings, data: ProofOnly<List<u8>>) 
     uses_match[at] = is_match_better
   }
 
-  Plan { uses_match, stream_size: (header_bits + cost + format.end_bits(settings)).ceil_div(8) }
+  Plan { uses_match, stream_size: (header_bits + cost + format.end_bits(widths)).ceil_div(8) }
 }
 
-fn match_token(length: Size, distance: matches.Distance, settings: Settings) -> u64 {
-  require settings.min_length() <= length <= settings.max_length()
-  proved require distance <= settings.window_size()
-  claim is_match_token(result, length, distance, settings)
+fn match_token(length: Size, distance: matches.Distance, widths: Widths) -> u64 {
+  require widths.min_length() <= length <= widths.max_length()
+  proved require distance <= widths.window_size()
+  claim is_match_token(result, length, distance, widths)
 
-  length_code = u64(length - settings.min_length() + 1)
-  1 | (length_code << 1) | (u64(distance - 1) << (1 + settings.length_bits))
+  length_code = u64(length - widths.min_length() + 1)
+  1 | (length_code << 1) | (u64(distance - 1) << (1 + widths.length_bits))
 }
 
 data BitWriter { stream: List<u8> = [], pending: u64 = 0, pending_bits: Size = 0 }

@@ -42,5 +42,5 @@ test "so do runs that end near the longest match" {
 test "a literal is written where the first match would spoil a better one" {
   // The ending could be "ab" and "cdef", but "a" and "bcdef" is four bits shorter.
   finder = Finder("ab.bcdef;abcdef")
-  expect not cheapest_plan(finder.longest(256), Settings {}, finder.data).uses_match[9]
+  expect not cheapest_plan(finder.longest(256), Settings {}.widths(), finder.data).uses_match[9]
 }

@@ -29,7 +29,7 @@ pub type LengthBits = u8 where 1 <= it <= 8
 pub data Settings { window_bits: WindowBits = 8, length_bits: LengthBits = 4 }
 
 // The bytes in the decoder's window, which is also the farthest that a match can reach.
-pub fn Settings.window_size(self) -> Size { 1 << Int(@window_bits) }
+pub fn Settings.window_size(self) -> Size { @widths().window_size() }
 
 // The exact bytes that a Decoder takes in a native build, which are its state and its window.
 pub fn Settings.decoder_memory(self) -> Size {
@@ -39,27 +39,40 @@ pub fn Settings.decoder_memory(self) -> Size {
 }
 
 // The shortest match, which is the shortest that takes fewer bits than its bytes would as literals.
-pub fn Settings.min_length(self) -> Size {
+pub fn Settings.min_length(self) -> Size { @widths().min_length() }
+
+// The longest match. A longer repeat takes several.
+pub fn Settings.max_length(self) -> Size { @widths().max_length() }
+
+// The part of the settings that shapes the tokens.
+pub data Widths { window_bits: WindowBits, length_bits: LengthBits }
+
+internal fn Settings.widths(self) -> Widths {
+  Widths { window_bits: @window_bits, length_bits: @length_bits }
+}
+
+pub fn Widths.window_size(self) -> Size { 1 << Int(@window_bits) }
+
+pub fn Widths.min_length(self) -> Size {
   claim (result - 1) * literal_bits <= match_bits(self) < result * literal_bits
 
   match_bits(self) / literal_bits + 1
 }
 
-// The longest match. A longer repeat takes several.
-pub fn Settings.max_length(self) -> Size {
+pub fn Widths.max_length(self) -> Size {
   claim @min_length() <= result <= longest_match
 
   @min_length() + (1 << Int(@length_bits)) - 2
 }
 
-pub fn match_bits(settings: Settings) -> Size { end_bits(settings) + Int(settings.window_bits) }
+pub fn match_bits(widths: Widths) -> Size { end_bits(widths) + Int(widths.window_bits) }
 
-pub fn end_bits(settings: Settings) -> Size { 1 + Int(settings.length_bits) }
+pub fn end_bits(widths: Widths) -> Size { 1 + Int(widths.length_bits) }
 
-pub fn to_header(settings: Settings) -> u8 {
-  claim from_header(result) == settings
+pub fn to_header(widths: Widths) -> u8 {
+  claim from_header(result) is some(settings) and settings.widths() == widths
 
-  settings.window_bits + 16 * settings.length_bits
+  widths.window_bits + 16 * widths.length_bits
 }
 
 pub fn from_header(header: u8) -> Settings? {

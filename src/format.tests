@@ -14,7 +14,7 @@ test limits {
 }
 
 test "a header holds the two widths" {
-  expect to_header(Settings { window_bits: 8, length_bits: 4 }) == 0x48
+  expect to_header(Widths { window_bits: 8, length_bits: 4 }) == 0x48
   expect from_header(each(0x00, 0x08, 0x43, 0x98, 0xff)) is none
 }
 

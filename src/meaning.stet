@@ -5,59 +5,61 @@
 part proofs/meaning
 
 import cursor/low_bits { bit_at, number_at }
-import ./format { Damage, Settings }
+import ./format { Damage, Settings, Widths }
 
 pub spec type Ending = finished | truncated | damaged(Damage)
 
 // The bytes that a stream stands for, why they end there, and how many of its own bytes that takes.
 pub spec data Outcome { bytes: List<u8>, ending: Ending, size: Int }
 
-pub spec fn outcome(stream: [u8], settings: Settings) -> Outcome {
+pub spec fn outcome(stream: [u8], widths: Widths) -> Outcome {
   opaque
 
   if stream.size == 0 { return Outcome { bytes: [], ending: :truncated, size: 0 } }
-  if stream[0] != header(settings) {
+  if stream[0] != header(widths) {
     return Outcome { bytes: [], ending: :damaged(:wrong_header), size: 1 }
   }
 
-  stop = read_tokens(stream, settings, 8 * stream.size, 8, [])
+  stop = read_tokens(stream, widths, 8 * stream.size, 8, [])
   Outcome {
     bytes: stop.bytes,
-    ending: ending_at(stream, settings, stop.bit),
-    size: min((token_end(stream, settings, stop.bit) + 7) / 8, stream.size),
+    ending: ending_at(stream, widths, stop.bit),
+    size: min((token_end(stream, widths, stop.bit) + 7) / 8, stream.size),
   }
 }
 
 // Whether this is exactly one undamaged stream, and stands for `data`.
-pub spec fn spells(stream: [u8], settings: Settings, data: [u8]) -> Bool {
-  outcome(stream, settings) == Outcome { bytes: data, ending: :finished, size: stream.size }
+pub spec fn spells(stream: [u8], widths: Widths, data: [u8]) -> Bool {
+  outcome(stream, widths) == Outcome { bytes: data, ending: :finished, size: stream.size }
 }
 
-pub spec fn header(settings: Settings) -> Int {
-  Int(settings.window_bits) + 16 * Int(settings.length_bits)
+pub spec fn widths_of(settings: Settings) -> Widths {
+  Widths { window_bits: settings.window_bits, length_bits: settings.length_bits }
 }
+
+pub spec fn header(widths: Widths) -> Int { Int(widths.window_bits) + 16 * Int(widths.length_bits) }
 
 pub spec type Token = literal(u8) | repeat(length: Int, distance: Int) | end
 
 // The token that starts at this bit. Any bits past the stream's end count as zeros.
-pub spec fn token_at(stream: [u8], settings: Settings, bit: Int) -> Token {
+pub spec fn token_at(stream: [u8], widths: Widths, bit: Int) -> Token {
   opaque
 
   claim if result is :repeat(length, distance) { length >= 1 and distance >= 1 }
 
   if number_at(stream, bit, 1) == 0 { return :literal(u8(number_at(stream, bit + 1, 8))) }
-  code = number_at(stream, bit + 1, settings.length_bits)
+  code = number_at(stream, bit + 1, widths.length_bits)
   if code == 0 { return :end }
-  distance = 1 + number_at(stream, bit + 1 + settings.length_bits, settings.window_bits)
-  :repeat((1 + Int(settings.length_bits) + settings.window_bits) / 9 + code, distance)
+  distance = 1 + number_at(stream, bit + 1 + widths.length_bits, widths.window_bits)
+  :repeat((1 + Int(widths.length_bits) + widths.window_bits) / 9 + code, distance)
 }
 
 // The bit after that token.
-pub spec fn token_end(stream: [u8], settings: Settings, bit: Int) -> Int {
-  match token_at(stream, settings, bit) {
+pub spec fn token_end(stream: [u8], widths: Widths, bit: Int) -> Int {
+  match token_at(stream, widths, bit) {
     :literal(_) => bit + 9
-    :repeat(_, _) => bit + 1 + settings.length_bits + settings.window_bits
-    :end => bit + 1 + settings.length_bits
+    :repeat(_, _) => bit + 1 + widths.length_bits + widths.window_bits
+    :end => bit + 1 + widths.length_bits
   }
 }
 
@@ -65,16 +67,16 @@ spec data Stop { bit: Int, bytes: List<u8> }
 
 // Adds tokens to `bytes`, from `bit` on. It stops before the end marker, a match that reaches too
 // far back, or a token that goes past `limit`.
-spec fn read_tokens(stream: [u8], settings: Settings, limit: Int, bit: Int, bytes: [u8]) -> Stop {
+spec fn read_tokens(stream: [u8], widths: Widths, limit: Int, bit: Int, bytes: [u8]) -> Stop {
   decreases max(limit - bit, 0)
   claim bit <= result.bit <= max(bit, limit) and bytes.is_prefix_of(result.bytes)
 
-  next = token_end(stream, settings, bit)
+  next = token_end(stream, widths, bit)
   if next > limit { return Stop { bit, bytes } }
-  match token_at(stream, settings, bit) {
-    :literal(byte) => read_tokens(stream, settings, limit, next, bytes + [byte])
+  match token_at(stream, widths, bit) {
+    :literal(byte) => read_tokens(stream, widths, limit, next, bytes + [byte])
     :repeat(length, distance) if distance <= bytes.size =>
-      read_tokens(stream, settings, limit, next, with_repeat(bytes, length, distance))
+      read_tokens(stream, widths, limit, next, with_repeat(bytes, length, distance))
     else => Stop { bit, bytes }
   }
 }
@@ -99,11 +101,11 @@ pub spec fn repeats(data: [u8], start: Int, end: Int, distance: Int) -> Bool {
 }
 
 // Why reading stopped at this bit.
-pub spec fn ending_at(stream: [u8], settings: Settings, bit: Int) -> Ending {
-  end = token_end(stream, settings, bit)
+pub spec fn ending_at(stream: [u8], widths: Widths, bit: Int) -> Ending {
+  end = token_end(stream, widths, bit)
   if end > 8 * stream.size {
     :truncated
-  } else if token_at(stream, settings, bit) is not :end {
+  } else if token_at(stream, widths, bit) is not :end {
     :damaged(:bad_distance)
   } else if number_at(stream, end, (end + 7) / 8 * 8 - end) != 0 {
     :damaged(:bad_padding)
@@ -113,42 +115,42 @@ pub spec fn ending_at(stream: [u8], settings: Settings, bit: Int) -> Ending {
 }
 
 // More input never takes back a byte, and changes nothing once a stream has finished or failed.
-pub proof fn more_input_only_adds(start: [u8], stream: [u8], settings: Settings) {
+pub proof fn more_input_only_adds(start: [u8], stream: [u8], widths: Widths) {
   require start.is_prefix_of(stream)
-  claim outcome(start, settings).bytes.is_prefix_of(outcome(stream, settings).bytes)
-  claim if outcome(start, settings).ending != :truncated {
-    outcome(start, settings) == outcome(stream, settings)
+  claim outcome(start, widths).bytes.is_prefix_of(outcome(stream, widths).bytes)
+  claim if outcome(start, widths).ending != :truncated {
+    outcome(start, widths) == outcome(stream, widths)
   }
 
-  unfold outcome(start, settings)
-  if start.size > 0 and start[0] == header(settings) {
+  unfold outcome(start, widths)
+  if start.size > 0 and start[0] == header(widths) {
     limit = 8 * start.size
-    same_bits_read_alike(start, stream, settings, limit, 8, [])
-    reading_resumes(stream, settings, limit, 8 * stream.size, 8, [])
-    reading_stops(start, settings, limit, 8, [])
-    stop = read_tokens(start, settings, limit, 8, [])
-    end = token_end(start, settings, stop.bit)
+    same_bits_read_alike(start, stream, widths, limit, 8, [])
+    reading_resumes(stream, widths, limit, 8 * stream.size, 8, [])
+    reading_stops(start, widths, limit, 8, [])
+    stop = read_tokens(start, widths, limit, 8, [])
+    end = token_end(start, widths, stop.bit)
     if end <= limit {
-      same_bits_give_same_token(start, stream, settings, limit, stop.bit)
+      same_bits_give_same_token(start, stream, widths, limit, stop.bit)
     }
   }
 }
 
 // Nothing after the byte where a stream finishes or fails makes any difference.
-pub proof fn later_input_is_ignored(stream: [u8], other: [u8], settings: Settings) {
-  whole = outcome(stream, settings)
+pub proof fn later_input_is_ignored(stream: [u8], other: [u8], widths: Widths) {
+  whole = outcome(stream, widths)
 
   require whole.ending != :truncated, stream.first_items(max(whole.size, 0)).is_prefix_of(other)
 
-  claim outcome(other, settings) == whole
+  claim outcome(other, widths) == whole
 
-  if stream[0] != header(settings) { return }
-  unfold outcome(stream, settings)
+  if stream[0] != header(widths) { return }
+  unfold outcome(stream, widths)
   limit = 8 * whole.size
-  same_bits_read_alike(stream, other, settings, limit, 8, [])
-  stop = read_tokens(stream, settings, 8 * stream.size, 8, [])
-  reading_stops(stream, settings, 8 * stream.size, 8, [])
-  reading_needs_no_more(stream, settings, limit, 8 * stream.size, 8, [])
-  reading_resumes(other, settings, limit, 8 * other.size, 8, [])
-  same_bits_give_same_token(stream, other, settings, limit, stop.bit)
+  same_bits_read_alike(stream, other, widths, limit, 8, [])
+  stop = read_tokens(stream, widths, 8 * stream.size, 8, [])
+  reading_stops(stream, widths, 8 * stream.size, 8, [])
+  reading_needs_no_more(stream, widths, limit, 8 * stream.size, 8, [])
+  reading_resumes(other, widths, limit, 8 * other.size, 8, [])
+  same_bits_give_same_token(stream, other, widths, limit, stop.bit)
 }

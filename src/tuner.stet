@@ -42,7 +42,7 @@ pub fn tune(sample: [u8], memory_limit: Int, candidates: [Settings]) -> Tuning f
     every other in candidates {
       if other.decoder_memory() <= memory_limit {
         (result.encoded_size, result.memory)
-          <= (shortest_size(sample, other), other.decoder_memory())
+          <= (shortest_size(sample, other.widths()), other.decoder_memory())
       }
     }
   }
@@ -50,7 +50,8 @@ pub fn tune(sample: [u8], memory_limit: Int, candidates: [Settings]) -> Tuning f
   // No candidate before it is as good in both ways.
   claim if succeeds {
     every other in candidates[..candidates.find(result.settings) else 0] {
-      other.decoder_memory() != result.memory or shortest_size(sample, other) != result.encoded_size
+      other.decoder_memory() != result.memory
+        or shortest_size(sample, other.widths()) != result.encoded_size
     }
   }
 
@@ -82,7 +83,7 @@ fn try_each(sample: [u8], candidates: [Settings]) -> List<Tuning> {
       found = finder.longest(window_size)
     }
 
-    encoded_size = encoder.stream_size(found, settings, proof_only(sample))
+    encoded_size = encoder.stream_size(found, settings.widths(), proof_only(sample))
     trials.push(Tuning { settings, memory: settings.decoder_memory(), encoded_size })
   }
 
@@ -92,5 +93,5 @@ fn try_each(sample: [u8], candidates: [Settings]) -> List<Tuning> {
 spec fn is_trial_of(trial: Tuning, sample: [u8], settings: Settings) -> Bool {
   trial.settings == settings
     and trial.memory == settings.decoder_memory()
-    and trial.encoded_size == shortest_size(sample, settings)
+    and trial.encoded_size == shortest_size(sample, settings.widths())
 }

@@ -8,7 +8,7 @@ spec fn History.stream(self, input: [u8]) -> [u8] { @consumed + input }
 spec fn Machine.stream(self, input: [u8]) -> [u8] { @history.stream(input) }
 
 // The bytes that it stands for.
-spec fn Machine.data(self, input: [u8]) -> [u8] { outcome(@stream(input), @settings).bytes }
+spec fn Machine.data(self, input: [u8]) -> [u8] { outcome(@stream(input), @widths).bytes }
 
 // How far a call has come, counted from the start of the stream.
 spec fn Machine.consumed(self, at: Cursor) -> Int { @history.consumed.size + at.consumed }
@@ -30,11 +30,11 @@ spec fn Machine.is_at(self, stream: [u8], consumed: Int, produced: Int) -> Bool 
   bit = @bit(consumed)
   @has_pending(stream, consumed)
     and if @is_past_header {
-      is_boundary(stream, @settings, bit, produced + @match_left)
-        and 8 * consumed < token_end(stream, @settings, bit) + 8
+      is_boundary(stream, @widths, bit, produced + @match_left)
+        and 8 * consumed < token_end(stream, @widths, bit) + 8
         and (@match_left == 0
           or repeats(
-            outcome(stream, @settings).bytes,
+            outcome(stream, @widths).bytes,
             produced,
             produced + @match_left,
             @match_distance,
@@ -46,7 +46,7 @@ spec fn Machine.is_at(self, stream: [u8], consumed: Int, produced: Int) -> Bool 
 
 spec fn Machine.has_decoded(self, stream: [u8], consumed: Int, produced: [u8]) -> Bool {
   @is_at(stream, consumed, produced.size)
-    and produced.is_prefix_of(outcome(stream, @settings).bytes)
+    and produced.is_prefix_of(outcome(stream, @widths).bytes)
     and @remembers(produced, produced.size)
 }
 
@@ -63,7 +63,7 @@ spec fn Machine.is_partway(self, input: [u8], output: [u8], at: Cursor) -> Bool 
 
 // Whether the stream ends just where the cursor is, and in this way.
 spec fn Machine.ends_at(self, input: [u8], at: Cursor, ending: meaning.Ending) -> Bool {
-  whole = outcome(@stream(input), @settings)
+  whole = outcome(@stream(input), @widths)
   whole.ending == ending and whole.size == @consumed(at) and whole.bytes.size == @produced(at)
 }
 
@@ -87,6 +87,6 @@ proof fn Machine.only_depends_on_consumed(self, a: [u8], b: [u8], consumed: Int,
   bit = @bit(consumed)
   same_bits_keep_pending(@pending, @pending_bits, a, b, bit)
   if @is_past_header {
-    meaning.same_bits_keep_boundary(a, b, @settings, bit, produced.size + @match_left)
+    meaning.same_bits_keep_boundary(a, b, @widths, bit, produced.size + @match_left)
   }
 }

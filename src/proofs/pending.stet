@@ -69,32 +69,32 @@ spec fn Token.is_same(self, token: meaning.Token) -> Bool {
 }
 
 // What the first `count` bits of a token say about it.
-proof fn word_gives_token(word: u64, count: Int, stream: [u8], settings: Settings, bit: Int) {
+proof fn word_gives_token(word: u64, count: Int, stream: [u8], widths: Widths, bit: Int) {
   require count >= 1, bit_stream.word_matches(word, stream, bit, 0, count)
 
-  token = token_at(stream, settings, bit)
-  code = length_code(word, settings)
+  token = token_at(stream, widths, bit)
+  code = length_code(word, widths)
   claim (word & 1 == 0) == (token is :literal(_))
   claim if word & 1 == 0 and count >= 9 { token == :literal(u8.wrap(word >> 1)) }
 
   // A match's length is known before its distance. Without that, the search in `peek_token` is too
   // long for an importer.
-  claim if word & 1 != 0 and count >= format.end_bits(settings) {
+  claim if word & 1 != 0 and count >= format.end_bits(widths) {
     (code == 0) == (token is :end)
-      and if token is :repeat(length, _) { length == settings.min_length() + code - 1 }
+      and if token is :repeat(length, _) { length == widths.min_length() + code - 1 }
   }
 
-  claim if word & 1 != 0 and count >= format.match_bits(settings) and code != 0 {
-    token == :repeat(settings.min_length() + code - 1, distance_of(word, settings))
+  claim if word & 1 != 0 and count >= format.match_bits(widths) and code != 0 {
+    token == :repeat(widths.min_length() + code - 1, distance_of(word, widths))
   }
 
   if count >= 9 { bit_stream.field_is_number(word, stream, bit, 1, 8) }
-  if count >= format.end_bits(settings) {
-    bit_stream.field_is_number(word, stream, bit, 1, settings.length_bits)
+  if count >= format.end_bits(widths) {
+    bit_stream.field_is_number(word, stream, bit, 1, widths.length_bits)
   }
 
-  if count >= format.match_bits(settings) {
-    bit_stream.field_is_number(word, stream, bit, 1 + settings.length_bits, settings.window_bits)
+  if count >= format.match_bits(widths) {
+    bit_stream.field_is_number(word, stream, bit, 1 + widths.length_bits, widths.window_bits)
   }
 }
 
@@ -113,45 +113,45 @@ proof fn loaded_bits_match(word: u64, history: History, input: [u8], bit: Int) {
 }
 
 // The fast path takes the literals that start a word all at once.
-proof fn step_over_literals(word: u64, stream: [u8], settings: Settings, bit: Int, count: Int) {
+proof fn step_over_literals(word: u64, stream: [u8], widths: Widths, bit: Int, count: Int) {
   require bit_stream.word_matches(word, stream, bit, 0, 57), bit + 54 <= 8 * stream.size
-  require is_boundary(stream, settings, bit, count)
+  require is_boundary(stream, widths, bit, count)
 
   run_bits = ((word & literal_flags) | after_six_literals).trailing_zeros()
-  data = outcome(stream, settings).bytes
+  data = outcome(stream, widths).bytes
   claim run_bits <= 54 and run_bits % 9 == 0
   claim run_bits == 54 or bit_stream.bit_at(stream, bit + run_bits) == 1
-  claim is_boundary(stream, settings, bit + run_bits, count + run_bits / 9)
+  claim is_boundary(stream, widths, bit + run_bits, count + run_bits / 9)
   claim every k in 0..run_bits / 9 {
     count + k < data.size and data[count + k] == byte_of(literal_bytes(word), k)
   }
 
-  step_over_some_literals(word, stream, settings, bit, count, run_bits / 9)
+  step_over_some_literals(word, stream, widths, bit, count, run_bits / 9)
 }
 
 proof fn step_over_some_literals(
   word: u64,
   stream: [u8],
-  settings: Settings,
+  widths: Widths,
   bit: Int,
   count: Int,
   literals: Int,
 ) {
   require bit_stream.word_matches(word, stream, bit, 0, 57), bit + 54 <= 8 * stream.size
-  require is_boundary(stream, settings, bit, count), 0 <= literals <= 6
+  require is_boundary(stream, widths, bit, count), 0 <= literals <= 6
   require every k in 0..literals { (word >> (9 * k)) & 1 == 0 }
   decreases literals
 
-  data = outcome(stream, settings).bytes
-  claim is_boundary(stream, settings, bit + 9 * literals, count + literals)
+  data = outcome(stream, widths).bytes
+  claim is_boundary(stream, widths, bit + 9 * literals, count + literals)
   claim every k in 0..literals {
     count + k < data.size and data[count + k] == byte_of(literal_bytes(word), k)
   }
 
   if literals > 0 {
     last = literals - 1
-    step_over_some_literals(word, stream, settings, bit, count, last)
-    word_gives_token(word >> (9 * last), 57 - 9 * last, stream, settings, bit + 9 * last)
-    meaning.step_from(stream, settings, bit + 9 * last, count + last)
+    step_over_some_literals(word, stream, widths, bit, count, last)
+    word_gives_token(word >> (9 * last), 57 - 9 * last, stream, widths, bit + 9 * last)
+    meaning.step_from(stream, widths, bit + 9 * last, count + last)
   }
 }

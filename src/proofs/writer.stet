@@ -50,47 +50,46 @@ proof fn flush_keeps_bits(stream: [u8], word: u64, longer: [u8], moved: Int) {
 }
 
 // Whether the stream's header and tokens, up to `bit`, stand for data[..count].
-spec fn spells_start(stream: [u8], settings: Settings, bit: Int, data: [u8], count: Int) -> Bool {
-  meaning.is_boundary(stream, settings, bit, count)
+spec fn spells_start(stream: [u8], widths: Widths, bit: Int, data: [u8], count: Int) -> Bool {
+  meaning.is_boundary(stream, widths, bit, count)
     and count <= data.size
-    and data[..count].is_prefix_of(meaning.outcome(stream, settings).bytes)
+    and data[..count].is_prefix_of(meaning.outcome(stream, widths).bytes)
 }
 
 proof fn literal_spells_byte(
   before: [u8],
   after: [u8],
-  settings: Settings,
+  widths: Widths,
   bit: Int,
   data: [u8],
   at: Int,
 ) {
-  require spells_start(before, settings, bit, data, at), have_same_bits(before, after, bit)
+  require spells_start(before, widths, bit, data, at), have_same_bits(before, after, bit)
   require at < data.size, bit + literal_bits <= 8 * after.size
 
   token = u64(data[at]) << 1
 
   require low_bits.word_matches(u64(token), after, bit, 0, literal_bits)
 
-  claim spells_start(after, settings, bit + literal_bits, data, at + 1)
+  claim spells_start(after, widths, bit + literal_bits, data, at + 1)
 
-  meaning.same_bits_keep_boundary(before, after, settings, bit, at)
-  unfold meaning.token_at(after, settings, bit)
-  meaning.step_from(after, settings, bit, at)
+  meaning.same_bits_keep_boundary(before, after, widths, bit, at)
+  unfold meaning.token_at(after, widths, bit)
+  meaning.step_from(after, widths, bit, at)
 }
 
 // Whether the word has the three fields of this match.
-spec fn is_match_token(token: u64, length: Int, distance: Int, settings: Settings) -> Bool {
+spec fn is_match_token(token: u64, length: Int, distance: Int, widths: Widths) -> Bool {
   token & 1 == 1
-    and (token >> 1) & low_bits.low_mask(settings.length_bits) == length - settings.min_length() + 1
-    and (token >> (1 + settings.length_bits)) & low_bits.low_mask(settings.window_bits)
-      == distance - 1
-    and token >> format.match_bits(settings) == 0
+    and (token >> 1) & low_bits.low_mask(widths.length_bits) == length - widths.min_length() + 1
+    and (token >> (1 + widths.length_bits)) & low_bits.low_mask(widths.window_bits) == distance - 1
+    and token >> format.match_bits(widths) == 0
 }
 
 proof fn match_spells_repeat(
   before: [u8],
   after: [u8],
-  settings: Settings,
+  widths: Widths,
   bit: Int,
   data: [u8],
   at: Int,
@@ -98,23 +97,23 @@ proof fn match_spells_repeat(
   length: Int,
   distance: Int,
 ) {
-  width = format.match_bits(settings)
+  width = format.match_bits(widths)
 
-  require spells_start(before, settings, bit, data, at), have_same_bits(before, after, bit)
-  require length >= settings.min_length(), repeats(data, at, at + length, distance)
-  require is_match_token(token, length, distance, settings)
+  require spells_start(before, widths, bit, data, at), have_same_bits(before, after, bit)
+  require length >= widths.min_length(), repeats(data, at, at + length, distance)
+  require is_match_token(token, length, distance, widths)
   require bit + width <= 8 * after.size, low_bits.word_matches(token, after, bit, 0, width)
 
-  claim spells_start(after, settings, bit + width, data, at + length)
+  claim spells_start(after, widths, bit + width, data, at + length)
 
-  meaning.same_bits_keep_boundary(before, after, settings, bit, at)
+  meaning.same_bits_keep_boundary(before, after, widths, bit, at)
   low_bits.field_is_number(token, after, bit, 0, 1)
-  low_bits.field_is_number(token, after, bit, 1, settings.length_bits)
-  low_bits.field_is_number(token, after, bit, 1 + settings.length_bits, settings.window_bits)
-  meaning.step_from(after, settings, bit, at)
+  low_bits.field_is_number(token, after, bit, 1, widths.length_bits)
+  low_bits.field_is_number(token, after, bit, 1 + widths.length_bits, widths.window_bits)
+  meaning.step_from(after, widths, bit, at)
   same_repeat_gives_same_bytes(
     data,
-    meaning.outcome(after, settings).bytes,
+    meaning.outcome(after, widths).bytes,
     at,
     at + length,
     distance,
@@ -130,18 +129,18 @@ proof fn same_repeat_gives_same_bytes(a: [u8], b: [u8], start: Int, end: Int, di
 }
 
 // The end marker is a 1, and then zeros to the end of a byte.
-proof fn end_spells_all(before: [u8], stream: [u8], settings: Settings, bit: Int, data: [u8]) {
-  end = bit + format.end_bits(settings)
+proof fn end_spells_all(before: [u8], stream: [u8], widths: Widths, bit: Int, data: [u8]) {
+  end = bit + format.end_bits(widths)
 
-  require spells_start(before, settings, bit, data, data.size), have_same_bits(before, stream, bit)
+  require spells_start(before, widths, bit, data, data.size), have_same_bits(before, stream, bit)
   require stream.size == (end + 7) / 8,
-    low_bits.word_matches(1, stream, bit, 0, format.end_bits(settings))
+    low_bits.word_matches(1, stream, bit, 0, format.end_bits(widths))
   require every i in end..8 * stream.size { bit_at(stream, i) == 0 }
 
-  claim meaning.spells(stream, settings, data)
+  claim meaning.spells(stream, widths, data)
 
-  meaning.same_bits_keep_boundary(before, stream, settings, bit, data.size)
-  low_bits.field_is_number(1, stream, bit, 1, settings.length_bits)
+  meaning.same_bits_keep_boundary(before, stream, widths, bit, data.size)
+  low_bits.field_is_number(1, stream, bit, 1, widths.length_bits)
   low_bits.field_is_number(0, stream, end, 0, 8 * stream.size - end)
-  meaning.step_from(stream, settings, bit, data.size)
+  meaning.step_from(stream, widths, bit, data.size)
 }
