@@ -23,6 +23,15 @@ const decoder_state_size = 40
 
 pub type WindowBits = u8 where 4 <= it <= 15
 pub type LengthBits = u8 where 1 <= it <= 8
+pub type Stride = u8 where 1 <= it <= 16
+pub type Passes = u8 where 1 <= it <= 2
+
+// A pass replaces each byte with itself minus the one that's `stride` before it, modulo 256. Bytes
+// before the start count as 0. For a table of numbers, the stride is the size of one entry.
+pub data Differences { stride: Stride, passes: Passes = 1 }
+
+// The bytes that a decoder keeps in order to undo them.
+internal fn Differences.memory(self) -> Size { Int(@stride) * @passes }
 
 // The widths of a match's two fields. Wider ones reach farther and repeat more, but make every
 // match cost more. Only window_bits affects the decoder's memory.

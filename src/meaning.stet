@@ -5,7 +5,7 @@
 part proofs/meaning
 
 import cursor/low_bits { bit_at, number_at }
-import ./format { Damage, Settings, Widths }
+import ./format { Damage, Differences, Settings, Widths }
 
 pub spec type Ending = finished | truncated | damaged(Damage)
 
@@ -112,6 +112,37 @@ pub spec fn ending_at(stream: [u8], widths: Widths, bit: Int) -> Ending {
   } else {
     :finished
   }
+}
+
+// What's packed in place of the data.
+pub spec fn differences_of(data: [u8], differences: Differences?) -> [u8] {
+  asked = differences else return data
+  once = one_pass(data, asked.stride)
+  if asked.passes == 1 { once } else { one_pass(once, asked.stride) }
+}
+
+// Each byte minus the one that's `stride` before it.
+pub spec fn one_pass(bytes: [u8], stride: Int) -> [u8] {
+  range_list(0, bytes.size).map(i => byte_or_zero(bytes, i) -% byte_or_zero(bytes, i - stride))
+}
+
+// The data that has these differences.
+pub spec fn data_of(bytes: [u8], differences: Differences?) -> [u8] {
+  asked = differences else return bytes
+  once = sums(bytes, asked.stride)
+  if asked.passes == 1 { once } else { sums(once, asked.stride) }
+}
+
+// Each byte plus the sum that's `stride` before it.
+pub spec fn sums(bytes: [u8], stride: Int) -> [u8] {
+  opaque
+
+  decreases bytes.size
+  claim result.size == bytes.size
+
+  last = bytes.last() else return []
+  before = sums(bytes[..bytes.size - 1], stride)
+  before + [last +% byte_or_zero(before, before.size - stride)]
 }
 
 // More input never takes back a byte, and changes nothing once a stream has finished or failed.

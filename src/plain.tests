@@ -54,6 +54,17 @@ fn shortest_match(window_bits: Int, length_bits: Int) -> Int {
   length
 }
 
+pub fn differences(data: [u8], stride: Int, passes: Int) -> List<u8> {
+  var bytes = copy data
+  for _ in 0..passes {
+    for at in reverse stride..bytes.size {
+      bytes[at] = u8((256 + Int(bytes[at]) - bytes[at - stride]) % 256)
+    }
+  }
+
+  bytes
+}
+
 pub type Ending = finished | truncated | wrong_header | bad_distance | bad_padding
 
 // What was decoded, why it stopped, and how many bytes of the stream had been read by then.
