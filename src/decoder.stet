@@ -59,15 +59,21 @@ type Machine {
   match_distance: Distance = 1,
   match_left: u16 = 0,  // The bytes of the current match that haven't been written yet.
   pending_bits: u8 = 0,
-  is_past_header: Bool = false,
-  // Whether the window has been filled, and window_next has started over.
-  has_wrapped: Bool = false,
+  stage: Stage = :header,
   widths: Widths,
   history: ProofOnly<History> = proof_only(History {}),  // This takes one byte.
 }
   where window.size == widths.window_size()
     and window_next < window.size
     and match_distance <= window.size
+
+// How far the stream has come. This is one field so that it takes one byte.
+type Stage =
+  | header   // The header is next.
+  | filling  // Tokens are next, and the window isn't full yet.
+  | wrapped  // The window has been filled, and window_next has started over.
+
+inline fn Machine.is_past_header(self) -> Bool { @stage is :filling | :wrapped }
 
 type Distance = u16 where it >= 1
 type Token = literal(u8) | repeat(length: u16, distance: Distance) | end
@@ -196,8 +202,8 @@ inline fn Machine.end_call(edit self, input: [u8], output: [u8], at: Cursor) {
 }
 
 fn Machine.reset(edit self) {
-  (@pending, @pending_bits, @is_past_header) = (0, 0, false)
-  (@window_next, @has_wrapped, @match_left) = (0, false, 0)
+  (@pending, @pending_bits, @stage) = (0, 0, :header)
+  (@window_next, @match_left) = (0, 0)
   @history = proof_only(History {})
 }
 
@@ -220,17 +226,17 @@ fn Machine.run(edit self, input: [u8], edit output: [u8], edit at: Cursor) -> St
     }
   }
 
-  if not @is_past_header {
+  if not @is_past_header() {
     if not @refill(header_bits, input, edit at) { return :needs_input }
     proof pending_is_header(@pending, @stream(input))
     if @pending != format.to_header(@widths) { fail :wrong_header }
     @drop_bits(header_bits)
-    @is_past_header = true
+    @stage = :filling
   }
 
   loop {
     invariant at.is_within(input, output)
-    invariant @is_past_header and @is_partway(input, output, at)
+    invariant @is_past_header() and @is_partway(input, output, at)
     decreases @bits_left(input, at)
 
     if @match_left > 0 {
@@ -299,7 +305,7 @@ inline fn Machine.can_run_fast(self, input: [u8], output: [u8], at: Cursor) -> B
 // needs care, such as the end, damage or a match that nearly fills the output.
 fn Machine.run_fast(edit self, input: [u8], edit output: [u8], edit at: Cursor) {
   require @can_run_fast(input, output, at)
-  proved require @is_past_header and @match_left == 0 and @is_partway(input, output, at)
+  proved require @is_past_header() and @match_left == 0 and @is_partway(input, output, at)
   claim terminates
   claim at.is_within(input, output)
   claim @bits_left(input, at) <= (old self).bits_left(input, old at)
@@ -489,7 +495,7 @@ fn Machine.copy_match(self, edit output: [u8], start: Size, distance: Distance) 
 
 // How many of the window's bytes are from this stream.
 inline fn Machine.window_filled(self) -> Size {
-  if @has_wrapped { @window.size } else { @window_next }
+  if @stage == :wrapped { @window.size } else { @window_next }
 }
 
 // Where the window has the byte that came `back` bytes before this call's output.
@@ -512,6 +518,6 @@ fn Machine.remember(edit self, written: [u8]) {
   } else {
     @window_next = u16(kept.size - before_wrap)
     @window[..@window_next].copy_from(kept[before_wrap..])
-    @has_wrapped = true
+    @stage = :wrapped
   }
 }

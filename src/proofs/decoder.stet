@@ -29,7 +29,7 @@ spec fn Machine.has_pending(self, stream: [u8], consumed: Int) -> Bool {
 spec fn Machine.is_at(self, stream: [u8], consumed: Int, produced: Int) -> Bool {
   bit = @bit(consumed)
   @has_pending(stream, consumed)
-    and if @is_past_header {
+    and if @is_past_header() {
       is_boundary(stream, @widths, bit, produced + @match_left)
         and 8 * consumed < token_end(stream, @widths, bit) + 8
         and (@match_left == 0
@@ -86,7 +86,7 @@ proof fn Machine.only_depends_on_consumed(self, a: [u8], b: [u8], consumed: Int,
 
   bit = @bit(consumed)
   same_bits_keep_pending(@pending, @pending_bits, a, b, bit)
-  if @is_past_header {
+  if @is_past_header() {
     meaning.same_bits_keep_boundary(a, b, @widths, bit, produced.size + @match_left)
   }
 }
