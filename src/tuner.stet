@@ -60,31 +60,35 @@ pub fn tune(sample: [u8], memory_limit: Int, candidates: [Settings]) -> Tuning f
   least_memory =
     candidates.map(settings => settings.decoder_memory()).min() else fail :no_candidates
   fitting = candidates.filter(settings => settings.decoder_memory() <= memory_limit)
-  trials = try_each(sample, fitting.sorted_by(settings => settings.window_bits))
+  trials = try_each(sample, fitting)
   trials.min_by(trial => (trial.encoded_size, trial.memory)) else fail :nothing_fits(least_memory)
 }
 
-// Finding the matches is the slow part, so neighbors with the same window share them.
+// Finding the matches is the slow part, so candidates that can share them are tried together. The
+// trials stay in the candidates' own order, which settles ties.
 fn try_each(sample: [u8], candidates: [Settings]) -> List<Tuning> {
   claim result.size == candidates.size
   claim every i, settings in candidates { is_trial_of(result[i], sample, settings) }
 
   finder = Finder(sample)
-  var trials = List<Tuning>(), found = List<Match>(), window_size = 0
-  for done, settings in candidates {
+  order = candidates.sorted_indexes((a, b) => a.window_bits < b.window_bits)
+  var trials = candidates.map(settings => Tuning { settings, memory: 0, encoded_size: 0 })
+  var found = List<Match>(), window_size = 0
+  for done, at in order {
     // The matches that are kept are the right ones for the last window.
     invariant window_size == 0 or matches.are_longest(found, sample, window_size)
 
     // So each trial so far is what it would have been without the sharing.
-    invariant every i in 0..done { is_trial_of(trials[i], sample, candidates[i]) }
+    invariant every i in 0..done { is_trial_of(trials[order[i]], sample, candidates[order[i]]) }
 
+    settings = candidates[at]
     if settings.window_size() != window_size {
       window_size = settings.window_size()
       found = finder.longest(window_size)
     }
 
     encoded_size = encoder.stream_size(found, settings.widths(), proof_only(sample))
-    trials.push(Tuning { settings, memory: settings.decoder_memory(), encoded_size })
+    trials[at] = Tuning { settings, memory: settings.decoder_memory(), encoded_size }
   }
 
   trials
