@@ -1,7 +1,7 @@
 // Rules about several calls, proved of the functions that callers import. Nothing runs this code.
 
 import ./src/encoder
-import ./src/meaning { outcome, widths_of }
+import ./src/meaning { data_outcome }
 import ./tinywindow { Damage, Decoder, Progress, Settings }
 
 // How much input one call is given, and what its output holds beforehand. Either may be empty.
@@ -22,7 +22,7 @@ spec fn Decoded.is_outcome(self, whole: meaning.Outcome) -> Bool {
 
 // Decodes in these pieces, and then one byte at a time. The decoder may have been used before.
 pub fn decode_in_pieces(take decoder: Decoder, stream: [u8], pieces: [Piece]) -> Decoded {
-  spec whole = outcome(stream, widths_of((old decoder).settings()))
+  spec whole = data_outcome(stream, (old decoder).settings())
 
   claim never panics
   claim terminates
@@ -41,11 +41,7 @@ pub fn decode_in_pieces(take decoder: Decoder, stream: [u8], pieces: [Piece]) ->
     }
 
     input = stream[consumed..].first_items(piece.input_size)
-    proof meaning.more_input_only_adds(
-      decoder.all_consumed() + input,
-      stream,
-      widths_of(decoder.settings()),
-    )
+    proof meaning.more_input_only_adds(decoder.all_consumed() + input, stream, decoder.settings())
     progress = decoder.decode(input, edit piece.output) catch e {
       bytes.extend(piece.output[..e.produced])
       return Decoded { bytes, stop: :damaged(e.damage), consumed: consumed + e.consumed }
@@ -82,7 +78,7 @@ pub proof fn cut_short_never_finishes(decoder: Decoder, stream: [u8], size: Size
     cut.stop == :truncated and cut.bytes.is_prefix_of(whole.bytes)
   }
 
-  meaning.more_input_only_adds(stream[..size], stream, widths_of(decoder.settings()))
+  meaning.more_input_only_adds(stream[..size], stream, decoder.settings())
 }
 
 // I get back exactly the bytes that I encoded. No real list has more than Size.max_items().
@@ -114,7 +110,7 @@ pub proof fn decoding_in_pieces_undoes_encoding(
   }
 
   if stream.is_prefix_of(stored) {
-    meaning.more_input_only_adds(stream, stored, widths_of(decoder.settings()))
+    meaning.more_input_only_adds(stream, stored, decoder.settings())
   }
 }
 
@@ -126,7 +122,7 @@ pub proof fn decode_refuses_cut_stream(stream: [u8], size: Size, max_bytes: Size
   }
 
   settings = tinywindow.settings_of(stream) else Settings {}
-  meaning.more_input_only_adds(stream[..size], stream, widths_of(settings))
+  meaning.more_input_only_adds(stream[..size], stream, settings)
 }
 
 // No stream that decodes to some data is shorter than the one that `encode` writes with its
@@ -139,7 +135,7 @@ pub proof fn encoding_is_shortest(stream: [u8], max_bytes: Size) {
 
   settings = tinywindow.settings_of(stream) else Settings {}
   if tinywindow.decode(stream, max_bytes) returns data {
-    encoder.no_stream_is_shorter(stream, widths_of(settings), data)
+    encoder.no_stream_is_shorter(stream, settings, data)
   }
 }
 
@@ -182,7 +178,7 @@ pub fn ending_is_repeated(
   proof meaning.later_input_is_ignored(
     start + input,
     decoder.all_consumed() + next,
-    widths_of(decoder.settings()),
+    decoder.settings(),
   )
   progress = decoder.decode(next, edit output) catch e {
     return e.damage == damage and e.consumed == 0 and e.produced == 0

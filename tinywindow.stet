@@ -16,6 +16,9 @@ import ./src/tuner
 pub type Settings = format.Settings
 pub type WindowBits = format.WindowBits
 pub type LengthBits = format.LengthBits
+pub type Differences = format.Differences
+pub type Stride = format.Stride
+pub type Passes = format.Passes
 
 pub type Decoder = decoder.Decoder
 pub type Progress = decoder.Progress
@@ -74,25 +77,22 @@ pub fn encode(data: [u8], settings: Settings = Settings {}) -> List<u8> {
   claim terminates
 
   // Even data with no repeats grows by only a bit for each byte, the header and the end marker.
-  claim result.size <= data.size + data.size / 8 + 3
+  claim result.size <= data.size + data.size / 8 + if settings.differences is none { 3 } else { 4 }
 
   // The stream stands for the data, and no stream that does is shorter.
-  claim meaning.spells(result, meaning.widths_of(settings), data)
-  claim result.size == encoder.shortest_size(data, meaning.widths_of(settings))
+  claim meaning.spells_data(result, settings, data)
+  claim result.size == encoder.encoded_size(data, settings)
 
   encoder.encode(data, settings)
 }
 
-// Returns the settings that a stream was encoded with, from its first byte. Returns none if the
-// stream is empty, or that byte isn't a header.
+// Returns the settings that a stream was encoded with, from its header of one byte or two. Returns
+// none unless the whole header is there and valid.
 pub fn settings_of(stream: [u8]) -> Settings? {
   // The claims on `decode` call this too, so it's held to the format's own header.
-  claim every settings: Settings {
-    (result == settings)
-      == (stream.size > 0 and stream[0] == meaning.header(meaning.widths_of(settings)))
-  }
+  claim every settings: Settings { (result == settings) == meaning.has_header(stream, settings) }
 
-  format.from_header(try stream.first())
+  format.settings_of(stream)
 }
 
 pub type DecodeError =
@@ -115,8 +115,9 @@ pub DecodeError is Shown {
 // Decodes a whole stream into a new list. Where memory is short, use a Decoder.
 pub fn decode(stream: [u8], max_bytes: Size = system.default_decode_limit) -> List<u8>
     fails DecodeError {
-  // If the first byte isn't a header, it's wrong for any settings.
-  spec whole = meaning.outcome(stream, meaning.widths_of(settings_of(stream) else Settings {}))
+  // If there's no valid header, it's judged by settings that agree with as much of it as any do.
+  spec whole =
+    meaning.data_outcome(stream, settings_of(stream) else meaning.nearest_settings(stream))
 
   claim never panics
   claim terminates
@@ -137,8 +138,7 @@ pub fn decode(stream: [u8], max_bytes: Size = system.default_decode_limit) -> Li
     }
   }
 
-  if stream.is_empty() { fail :truncated }
-  var state = Decoder(settings_of(stream) else fail :damaged(:wrong_header, 0))
+  var state = Decoder(settings_of(stream) else fail header_error(stream))
   var data = List<u8>(), buffer = [u8(0); 16_384], consumed = 0
   loop {
     invariant state.settings() == settings_of(stream) and 0 <= consumed <= stream.size
@@ -162,4 +162,11 @@ pub fn decode(stream: [u8], max_bytes: Size = system.default_decode_limit) -> Li
 
   if consumed < stream.size { fail :trailing_bytes(consumed) }
   data
+}
+
+// What's wrong with a stream that has no settings.
+fn header_error(stream: [u8]) -> DecodeError {
+  first = stream.first() else return :truncated
+  if format.from_first_byte(first) is none { return :damaged(:wrong_header, 0) }
+  if stream.size == 1 { :truncated } else { :damaged(:wrong_header, 1) }
 }

@@ -1,4 +1,4 @@
-import ./src/samples
+import ./src/samples { hex }
 
 test "decoding undoes encoding" (data: List<u8>, settings: Settings) {
   stream = encode(data, settings)
@@ -37,4 +37,23 @@ test "the tuner tries every setting, unless it's given a list" {
   expect tune(zeros, 300).settings == Settings { window_bits: 4, length_bits: 8 }
   expect tune(zeros, 300, [Settings {}])
     == Tuning { settings: Settings {}, memory: 296, encoded_size: encode(zeros).size }
+}
+
+fn check_stream(data: [u8], stride: Stride, passes: Passes, stream: [u8]) {
+  expect encode(data, Settings { differences: Differences { stride, passes } }) == stream
+  expect decode(stream) == data
+}
+
+test "streams with differences, worked by hand" {
+  check_stream(hex("10 00 13 00 16 00 19 00 1C"), 2, 1, hex("11 48 20 00 18 58 01 01"))
+  check_stream(hex("F8 07 FB 07 FE 07 01 07 04 07 07"), 2, 1, hex("11 48 F0 1D 18 00 D0 02 02"))
+  check_stream(List.filled_by(19, i => u8.wrap(i * i)), 1, 2, hex("02 48 00 04 10 F8 00 01"))
+  check_stream([], 16, 2, hex("F2 48 01"))
+  check_stream(hex("05 06 07"), 16, 2, hex("F2 48 0A 18 38 08"))
+}
+
+test "a failure in a two-byte header says which byte" {
+  expect decode(hex("11")) fails :truncated
+  expect decode(hex("11 11 48 01")) fails :damaged(:wrong_header, 1)
+  expect decode(hex("13 48 01")) fails :damaged(:wrong_header, 0)
 }

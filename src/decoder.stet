@@ -2,11 +2,15 @@
 //
 // A call writes straight to its output, and matches copy from there when they can. The circular
 // window holds only what earlier calls wrote, and is brought up to date as each call ends.
+//
+// With differences, all of that is done on the differences, since they're what matches repeat. The
+// call's last step turns its output into the data.
 
 part proofs/decoder, proofs/pending, proofs/window
 
 import cursor/low_bits as bit_stream
-import ./format { Damage, Settings, Widths, header_bits, literal_bits }
+import ./differences
+import ./format { Damage, Differences, Settings, Widths, header_bits, literal_bits }
 import ./meaning { is_boundary, outcome, repeats, token_at, token_end }
 
 // The fast path reads up to six literals from one word. These are the bits that start them, and the
@@ -37,41 +41,58 @@ pub Damaged is Shown {
 }
 
 pub type Decoder { machine: Machine }
-  claim @machine.is_between_calls()
+  claim @machine.is_between_calls() and @machine.can_undo()
 
 // For claims, a decoder records all that it has consumed and produced since its stream began.
-spec data History { consumed: List<u8> = [], produced: List<u8> = [] }
+// `consumed` and `produced` are of the ordinary stream, and `first` is any byte before that.
+spec data History { first: List<u8> = [], consumed: List<u8> = [], produced: List<u8> = [] }
 
-pub spec fn Decoder.all_consumed(self) -> [u8] { @machine.history.consumed }
+pub spec fn Decoder.all_consumed(self) -> [u8] {
+  @machine.history.first + @machine.history.consumed
+}
 
-pub spec fn Decoder.all_produced(self) -> [u8] { @machine.history.produced }
+pub spec fn Decoder.all_produced(self) -> [u8] {
+  meaning.data_of(@machine.history.produced, @machine.differences())
+}
 
 pub spec fn Decoder.settings(self) -> Settings {
-  Settings { window_bits: @machine.widths.window_bits, length_bits: @machine.widths.length_bits }
+  Widths { window_bits, length_bits } = @machine.widths
+  Settings { window_bits, length_bits, differences: @machine.differences() }
 }
 
 // Everything that's kept between calls. The fields are in order of size, so that there's no padding
 // between them, and Settings.decoder_memory has to change if their total does.
 type Machine {
-  window: List<u8>,
+  memory: List<u8>,      // The window, and then the recent sums that undo any differences.
   pending: u32 = 0,      // Input that's been consumed but not yet decoded, lowest bit first.
   window_next: u16 = 0,  // Where the window's next byte goes.
   match_distance: Distance = 1,
   match_left: u16 = 0,  // The bytes of the current match that haven't been written yet.
   pending_bits: u8 = 0,
-  stage: Stage = :header,
+  stage: Stage,
   widths: Widths,
+  first_byte: u8,  // The byte that stands for the differences, or 0 if there are none.
   history: ProofOnly<History> = proof_only(History {}),  // This takes one byte.
 }
-  where window.size == widths.window_size()
-    and window_next < window.size
-    and match_distance <= window.size
+  where memory.size >= widths.window_size()
+    and window_next < widths.window_size()
+    and match_distance <= widths.window_size()
+
+inline fn Machine.window_size(self) -> Size { @widths.window_size() }
+
+inline fn Machine.differences(self) -> Differences? { format.from_first_byte(@first_byte) }
 
 // How far the stream has come. This is one field so that it takes one byte.
 type Stage =
-  | header   // The header is next.
-  | filling  // Tokens are next, and the window isn't full yet.
-  | wrapped  // The window has been filled, and window_next has started over.
+  | first_byte  // The first byte of a two-byte header is next.
+  | refused     // That byte was wrong.
+  | header      // The ordinary header is next.
+  | filling     // Tokens are next, and the window isn't full yet.
+  | wrapped     // The window has been filled, and window_next has started over.
+
+fn first_stage(first_byte: u8) -> Stage {
+  if first_byte == 0 { :header } else { :first_byte }
+}
 
 inline fn Machine.is_past_header(self) -> Bool { @stage is :filling | :wrapped }
 
@@ -85,15 +106,17 @@ fn Cursor.is_within(self, input: [u8], output: [u8]) -> Bool {
   @consumed <= input.size and @produced <= output.size
 }
 
-// Makes a decoder for streams that were encoded with these settings. Its window is the only memory
-// that it ever allocates.
+// Makes a decoder for streams that were encoded with these settings. This is the only call that
+// allocates, and it takes one block.
 pub fn Decoder.new(settings: Settings = Settings {}) -> Decoder {
   claim result.settings() == settings
     and result.all_consumed() == []
     and result.all_produced() == []
 
-  widths = settings.widths()
-  Decoder { machine: Machine { window: List.filled(widths.window_size(), u8(0)), widths } }
+  memory = List.filled(settings.window_size() + (settings.differences?.memory() else 0), u8(0))
+  first_byte = settings.differences.map(format.to_first_byte) else 0
+  stage = first_stage(first_byte)
+  Decoder { machine: Machine { memory, stage, widths: settings.widths(), first_byte } }
 }
 
 // Gets ready for a new stream with the same settings.
@@ -111,7 +134,7 @@ pub fn Decoder.reset(edit self) {
 // afterward. Once a stream has finished or failed, later calls say so again, until `reset`.
 pub fn Decoder.decode(edit self, input: [u8], edit output: [u8]) -> Progress fails Damaged {
   // What the stream means as far as this input goes, however earlier calls divided it.
-  spec whole = outcome((old self).all_consumed() + input, meaning.widths_of((old self).settings()))
+  spec whole = meaning.data_outcome((old self).all_consumed() + input, (old self).settings())
 
   claim never allocates
   claim never frees
@@ -147,15 +170,11 @@ pub fn Decoder.decode(edit self, input: [u8], edit output: [u8]) -> Progress fai
     }
   }
 
-  proof @machine.starts_partway(input, output)
-  var at = Cursor {}
-  status = @machine.run(input, edit output, edit at) catch damage {
-    @machine.end_call(input, output, at)
-    fail Damaged { damage, consumed: at.consumed, produced: at.produced }
+  if @machine.first_byte == 0 {
+    @machine.decode_ordinary(input, edit output)
+  } else {
+    @machine.decode_differences(input, edit output)
   }
-
-  @machine.end_call(input, output, at)
-  Progress { status, consumed: at.consumed, produced: at.produced }
 }
 
 // Whether this decoder's records are those of `before`, and then the start of each buffer.
@@ -177,6 +196,53 @@ pub spec fn Decoder.outcome_so_far(self, ending: meaning.Ending) -> meaning.Outc
   meaning.Outcome { bytes: @all_produced(), ending, size: @all_consumed().size }
 }
 
+// Reads the header's first byte, decodes the ordinary stream after it, and undoes the differences.
+fn Machine.decode_differences(edit self, input: [u8], edit output: [u8]) -> Progress fails Damaged {
+  if @stage == :refused {
+    fail Damaged { damage: :wrong_header, consumed: 0, produced: 0 }
+  }
+
+  var skipped = 0
+  if @stage == :first_byte {
+    byte = input.first() else return Progress { status: :needs_input, consumed: 0, produced: 0 }
+    @history = proof_only(History { first: [byte] })
+    if byte != @first_byte {
+      @stage = :refused
+      fail Damaged { damage: :wrong_header, consumed: 1, produced: 0 }
+    }
+
+    (@stage, skipped) = (:header, 1)
+  }
+
+  spec earlier = @history.produced
+  progress = @decode_ordinary(input[skipped..], edit output) catch e {
+    @undo(edit output[..e.produced], proof_only(earlier))
+    fail Damaged { ..e, consumed: skipped + e.consumed }
+  }
+
+  @undo(edit output[..progress.produced], proof_only(earlier))
+  Progress { ..progress, consumed: skipped + progress.consumed }
+}
+
+inline fn Machine.undo(edit self, edit piece: [u8], earlier: ProofOnly<List<u8>>) {
+  if @differences() is some(asked) {
+    differences.undo(edit piece, edit @memory[@window_size()..], asked, earlier)
+  }
+}
+
+inline fn Machine.decode_ordinary(edit self, input: [u8], edit output: [u8]) -> Progress
+    fails Damaged {
+  proof @starts_partway(input, output)
+  var at = Cursor {}
+  status = @run(input, edit output, edit at) catch damage {
+    @end_call(input, output, at)
+    fail Damaged { damage, consumed: at.consumed, produced: at.produced }
+  }
+
+  @end_call(input, output, at)
+  Progress { status, consumed: at.consumed, produced: at.produced }
+}
+
 // Adds a call's output to the window, and both of its buffers to the history.
 inline fn Machine.end_call(edit self, input: [u8], output: [u8], at: Cursor) {
   spec stream = (old self).stream(input)
@@ -191,6 +257,7 @@ inline fn Machine.end_call(edit self, input: [u8], output: [u8], at: Cursor) {
   @remember(output[..at.produced])
   @history = proof_only(
     History {
+      first: @history.first,
       consumed: @history.consumed + input[..at.consumed],
       produced: @history.produced + output[..at.produced],
     }
@@ -202,8 +269,9 @@ inline fn Machine.end_call(edit self, input: [u8], output: [u8], at: Cursor) {
 }
 
 fn Machine.reset(edit self) {
-  (@pending, @pending_bits, @stage) = (0, 0, :header)
+  (@pending, @pending_bits, @stage) = (0, 0, first_stage(@first_byte))
   (@window_next, @match_left) = (0, 0)
+  @memory[@window_size()..].fill(0)
   @history = proof_only(History {})
 }
 
@@ -476,7 +544,7 @@ inline fn low_bits(word: u64, count: u8) -> Size { Int(word & ((u64(1) << count)
 
 // Fills output[start..], each byte with the one that's `distance` before it.
 fn Machine.copy_match(self, edit output: [u8], start: Size, distance: Distance) {
-  require distance <= @window.size
+  require distance <= @window_size()
   claim every i in 0..min(start, output.size) { output[i] == (old output)[i] }
   claim every i in start..output.size { output[i] == @byte_before(output, i, distance) }
 
@@ -485,8 +553,8 @@ fn Machine.copy_match(self, edit output: [u8], start: Size, distance: Distance) 
     invariant to == start or start <= to <= min(distance, output.size)
 
     from = @window_index(distance - to)
-    count = min(min(distance, output.size) - to, @window.size - from)
-    output[to..to + count].copy_from(@window[from..from + count])
+    count = min(min(distance, output.size) - to, @window_size() - from)
+    output[to..to + count].copy_from(@memory[from..from + count])
     to += count
   }
 
@@ -495,29 +563,29 @@ fn Machine.copy_match(self, edit output: [u8], start: Size, distance: Distance) 
 
 // How many of the window's bytes are from this stream.
 inline fn Machine.window_filled(self) -> Size {
-  if @stage == :wrapped { @window.size } else { @window_next }
+  if @stage == :wrapped { @window_size() } else { @window_next }
 }
 
 // Where the window has the byte that came `back` bytes before this call's output.
 inline fn Machine.window_index(self, back: Size) -> Size {
-  if back <= @window_next { @window_next - back } else { @window_next - back + @window.size }
+  if back <= @window_next { @window_next - back } else { @window_next - back + @window_size() }
 }
 
 // Adds a call's output to the window.
 fn Machine.remember(edit self, written: [u8]) {
-  claim @window_filled() == min((old self).window_filled() + written.size, @window.size)
-  claim every back in 1..=@window.size {
+  claim @window_filled() == min((old self).window_filled() + written.size, @window_size())
+  claim every back in 1..=@window_size() {
     @recalled(back) == (old self).byte_before(written, written.size, back)
   }
 
-  kept = written.last_items(@window.size)
-  before_wrap = min(kept.size, @window.size - @window_next)
-  @window[@window_next..@window_next + before_wrap].copy_from(kept[..before_wrap])
-  if @window_next + kept.size < @window.size {
+  kept = written.last_items(@window_size())
+  before_wrap = min(kept.size, @window_size() - @window_next)
+  @memory[@window_next..@window_next + before_wrap].copy_from(kept[..before_wrap])
+  if @window_next + kept.size < @window_size() {
     @window_next += u16(kept.size)
   } else {
     @window_next = u16(kept.size - before_wrap)
-    @window[..@window_next].copy_from(kept[before_wrap..])
+    @memory[..@window_next].copy_from(kept[before_wrap..])
     @stage = :wrapped
   }
 }

@@ -39,7 +39,7 @@ fn decode_in_pieces(
 }
 
 fn check_against_model(stream: [u8], settings: Settings) {
-  expected = plain.decode(stream, settings.window_bits, settings.length_bits)
+  expected = plain.decode(stream, settings)
   for most_input in piece_sizes {
     for most_output in piece_sizes {
       var decoder = Decoder(settings)
@@ -144,5 +144,5 @@ test "a reset at any point leaves nothing of the last stream" (seed: u16, room: 
   }
 
   decoder.reset()
-  expect decode_in_pieces(edit decoder, stream, 7, 7) == plain.decode(stream, 8, 4)
+  expect decode_in_pieces(edit decoder, stream, 7, 7) == plain.decode(stream, Settings {})
 }

@@ -6,6 +6,7 @@
 part proofs/shortest, proofs/writer
 
 import cursor/low_bits { bit_at }
+import ./differences
 import ./format { Settings, Widths, header_bits, literal_bits }
 import ./matches { Finder, Match, are_longest }
 import ./meaning { have_same_bits, repeats }
@@ -17,6 +18,12 @@ const cost_ring_size = 512
 data Plan { uses_match: List<Bool>, stream_size: Size }
 
 // The size of the shortest stream for this data, as `no_stream_is_shorter` proves.
+pub spec fn encoded_size(data: [u8], settings: Settings) -> Int {
+  packed = meaning.differences_of(data, settings.differences)
+  Int(settings.differences is not none) + shortest_size(packed, meaning.widths_of(settings))
+}
+
+// The same for an ordinary stream.
 pub spec fn shortest_size(data: [u8], widths: Widths) -> Int {
   opaque
 
@@ -27,10 +34,13 @@ pub spec fn shortest_size(data: [u8], widths: Widths) -> Int {
 
 // Returns a stream that's as short as any that these settings allow.
 pub fn encode(data: [u8], settings: Settings) -> List<u8> {
-  claim meaning.spells(result, meaning.widths_of(settings), data)
-  claim result.size == shortest_size(data, meaning.widths_of(settings))
+  claim meaning.spells_data(result, settings, data)
+  claim result.size == encoded_size(data, settings)
 
-  encode_ordinary(data, settings.widths())
+  asked = settings.differences else return encode_ordinary(data, settings.widths())
+  var stream = encode_ordinary(differences.of(data, asked), settings.widths())
+  stream.insert(0, format.to_first_byte(asked))
+  stream
 }
 
 fn encode_ordinary(data: [u8], widths: Widths) -> List<u8> {
@@ -83,12 +93,16 @@ fn encode_ordinary(data: [u8], widths: Widths) -> List<u8> {
   stream
 }
 
-// The size of the stream that `encode` would write, given the matches in the widths' window.
-pub fn stream_size(found: [Match], widths: Widths, data: ProofOnly<List<u8>>) -> Size {
-  proved require are_longest(found, data, widths.window_size())
-  claim result == shortest_size(data, widths)
+// The size of the stream that `encode` would write, given the matches in the settings' window. If
+// they ask for differences, the matches are among those.
+pub fn stream_size(found: [Match], settings: Settings, data: ProofOnly<List<u8>>) -> Size {
+  spec packed = meaning.differences_of(data, settings.differences)
 
-  cheapest_plan(found, widths, data).stream_size
+  proved require are_longest(found, packed, settings.window_size())
+  claim result == encoded_size(data, settings)
+
+  plan = cheapest_plan(found, settings.widths(), proof_only(packed))
+  Int(settings.differences is not none) + plan.stream_size
 }
 
 // Works back from the end. Every match costs the same, and min_length is chosen so that encoding

@@ -10,9 +10,9 @@ test "the format, worked by hand" {
 
 fn check_encoding(data: [u8], settings: Settings) {
   stream = encode(data, settings)
-  expect plain.decode(stream, settings.window_bits, settings.length_bits)
+  expect plain.decode(stream, settings)
     == plain.Outcome { bytes: data, ending: :finished, consumed: stream.size }
-  expect stream.size == plain.shortest_stream(data, settings.window_bits, settings.length_bits)
+  expect stream.size == plain.shortest_stream(data, settings)
 }
 
 test "any bytes get the shortest stream that holds them" (data: List<u8>, settings: Settings) {

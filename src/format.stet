@@ -1,4 +1,4 @@
-// The stream's format, and the two settings that shape it.
+// The stream's format, and the settings that shape it.
 //
 // A stream is a row of fields, packed lowest bit first. It has a header, any number of literals and
 // matches, and an end marker:
@@ -10,6 +10,10 @@
 //
 // A match repeats `length` bytes, starting `distance` bytes back. It may be longer than its
 // distance, and then repeats its own output. There's no checksum.
+//
+// That's an ordinary stream. A stream with differences is one byte, 16 * (stride - 1) + passes, and
+// then the ordinary stream of the differences. So its header has two bytes. The low four bits of a
+// stream's first byte say which kind it is, since window_bits is at least 4.
 
 pub const header_bits = 8
 pub const literal_bits = 9
@@ -18,7 +22,7 @@ pub const literal_bits = 9
 pub const largest_window = 1 << 15
 pub const longest_match = 257
 
-// The size of a Decoder, apart from its window's bytes. test/hosts.sh measures it.
+// The size of a Decoder, apart from its window and its recent sums. test/hosts.sh measures it.
 const decoder_state_size = 40
 
 pub type WindowBits = u8 where 4 <= it <= 15
@@ -34,17 +38,27 @@ pub data Differences { stride: Stride, passes: Passes = 1 }
 internal fn Differences.memory(self) -> Size { Int(@stride) * @passes }
 
 // The widths of a match's two fields. Wider ones reach farther and repeat more, but make every
-// match cost more. Only window_bits affects the decoder's memory.
-pub data Settings { window_bits: WindowBits = 8, length_bits: LengthBits = 4 }
+// match cost more. With `differences`, those are packed in place of the data, which suits a table
+// of numbers. Only length_bits doesn't affect the decoder's memory.
+pub data Settings {
+  window_bits: WindowBits = 8,
+  length_bits: LengthBits = 4,
+  differences: Differences? = none,
+}
 
 // The bytes in the decoder's window, which is also the farthest that a match can reach.
 pub fn Settings.window_size(self) -> Size { @widths().window_size() }
 
-// The exact bytes that a Decoder takes in a native build, which are its state and its window.
+// The exact bytes that a Decoder takes in a native build, which are its state, its window and what
+// it needs to undo any differences.
 pub fn Settings.decoder_memory(self) -> Size {
-  claim result == 40 + pow2(@window_bits)
+  claim result
+    == 40 + pow2(@window_bits) + match @differences {
+      some(differences) => Int(differences.stride) * differences.passes
+      none => 0
+    }
 
-  decoder_state_size + @window_size()
+  decoder_state_size + @window_size() + (@differences?.memory() else 0)
 }
 
 // The shortest match, which is the shortest that takes fewer bits than its bytes would as literals.
@@ -90,6 +104,23 @@ pub fn from_header(header: u8) -> Settings? {
   Settings { window_bits, length_bits }
 }
 
+pub fn to_first_byte(differences: Differences) -> u8 {
+  claim result != 0 and from_first_byte(result) == differences
+
+  16 * (differences.stride - 1) + differences.passes
+}
+
+pub fn from_first_byte(byte: u8) -> Differences? {
+  Differences { stride: byte / 16 + 1, passes: try Passes.of(byte % 16) }
+}
+
+// Reads a header of one byte or two.
+pub fn settings_of(stream: [u8]) -> Settings? {
+  first = try stream.first()
+  differences = from_first_byte(first) else return from_header(first)
+  Settings { ..try from_header(try stream.get(1)), differences }
+}
+
 // Ordered by length_bits, and then by window_bits.
 pub const all_settings: List<Settings> = List.filled_by(256, n => u8(n)).filter_map(from_header)
 
@@ -98,7 +129,7 @@ pub type Damage = wrong_header | bad_distance | bad_padding
 pub Damage is Shown {
   fn text(self) -> Text {
     match self {
-      :wrong_header => "the stream's first byte doesn't give the expected settings"
+      :wrong_header => "the stream's header doesn't give the expected settings"
       :bad_distance => "a match reaches back before the start of the data"
       :bad_padding => "the bits after the end marker aren't zero"
     }

@@ -12,6 +12,19 @@ pub spec type Ending = finished | truncated | damaged(Damage)
 // The bytes that a stream stands for, why they end there, and how many of its own bytes that takes.
 pub spec data Outcome { bytes: List<u8>, ending: Ending, size: Int }
 
+// What a stream of either kind means.
+pub spec fn data_outcome(stream: [u8], settings: Settings) -> Outcome {
+  differences = settings.differences else return outcome(stream, widths_of(settings))
+  if stream.size == 0 { return Outcome { bytes: [], ending: :truncated, size: 0 } }
+  if stream[0] != first_byte(differences) {
+    return Outcome { bytes: [], ending: :damaged(:wrong_header), size: 1 }
+  }
+
+  rest = outcome(stream[1..], widths_of(settings))
+  Outcome { bytes: data_of(rest.bytes, differences), ending: rest.ending, size: 1 + rest.size }
+}
+
+// What an ordinary stream means.
 pub spec fn outcome(stream: [u8], widths: Widths) -> Outcome {
   opaque
 
@@ -29,8 +42,31 @@ pub spec fn outcome(stream: [u8], widths: Widths) -> Outcome {
 }
 
 // Whether this is exactly one undamaged stream, and stands for `data`.
+pub spec fn spells_data(stream: [u8], settings: Settings, data: [u8]) -> Bool {
+  data_outcome(stream, settings) == Outcome { bytes: data, ending: :finished, size: stream.size }
+}
+
+// The same, for an ordinary stream.
 pub spec fn spells(stream: [u8], widths: Widths, data: [u8]) -> Bool {
   outcome(stream, widths) == Outcome { bytes: data, ending: :finished, size: stream.size }
+}
+
+// Whether the stream starts with the whole header of these settings.
+pub spec fn has_header(stream: [u8], settings: Settings) -> Bool {
+  last = header(widths_of(settings))
+  differences = settings.differences else return stream.size >= 1 and stream[0] == last
+  stream.size >= 2 and stream[0] == first_byte(differences) and stream[1] == last
+}
+
+// Settings whose header starts with the stream's first byte, if that can start a two-byte header.
+pub spec fn nearest_settings(stream: [u8]) -> Settings {
+  first = byte_or_zero(stream, 0)
+  if first % 16 is not 1 | 2 { return Settings {} }
+  Settings { differences: Differences { stride: first / 16 + 1, passes: first % 16 } }
+}
+
+pub spec fn first_byte(differences: Differences) -> Int {
+  16 * (Int(differences.stride) - 1) + differences.passes
 }
 
 pub spec fn widths_of(settings: Settings) -> Widths {
@@ -146,42 +182,19 @@ pub spec fn sums(bytes: [u8], stride: Int) -> [u8] {
 }
 
 // More input never takes back a byte, and changes nothing once a stream has finished or failed.
-pub proof fn more_input_only_adds(start: [u8], stream: [u8], widths: Widths) {
+pub proof fn more_input_only_adds(start: [u8], stream: [u8], settings: Settings) {
   require start.is_prefix_of(stream)
-  claim outcome(start, widths).bytes.is_prefix_of(outcome(stream, widths).bytes)
-  claim if outcome(start, widths).ending != :truncated {
-    outcome(start, widths) == outcome(stream, widths)
-  }
-
-  unfold outcome(start, widths)
-  if start.size > 0 and start[0] == header(widths) {
-    limit = 8 * start.size
-    same_bits_read_alike(start, stream, widths, limit, 8, [])
-    reading_resumes(stream, widths, limit, 8 * stream.size, 8, [])
-    reading_stops(start, widths, limit, 8, [])
-    stop = read_tokens(start, widths, limit, 8, [])
-    end = token_end(start, widths, stop.bit)
-    if end <= limit {
-      same_bits_give_same_token(start, stream, widths, limit, stop.bit)
-    }
+  claim data_outcome(start, settings).bytes.is_prefix_of(data_outcome(stream, settings).bytes)
+  claim if data_outcome(start, settings).ending != :truncated {
+    data_outcome(start, settings) == data_outcome(stream, settings)
   }
 }
 
 // Nothing after the byte where a stream finishes or fails makes any difference.
-pub proof fn later_input_is_ignored(stream: [u8], other: [u8], widths: Widths) {
-  whole = outcome(stream, widths)
+pub proof fn later_input_is_ignored(stream: [u8], other: [u8], settings: Settings) {
+  whole = data_outcome(stream, settings)
 
   require whole.ending != :truncated, stream.first_items(max(whole.size, 0)).is_prefix_of(other)
 
-  claim outcome(other, widths) == whole
-
-  if stream[0] != header(widths) { return }
-  unfold outcome(stream, widths)
-  limit = 8 * whole.size
-  same_bits_read_alike(stream, other, widths, limit, 8, [])
-  stop = read_tokens(stream, widths, 8 * stream.size, 8, [])
-  reading_stops(stream, widths, 8 * stream.size, 8, [])
-  reading_needs_no_more(stream, widths, limit, 8 * stream.size, 8, [])
-  reading_resumes(other, widths, limit, 8 * other.size, 8, [])
-  same_bits_give_same_token(stream, other, widths, limit, stop.bit)
+  claim data_outcome(other, settings) == whole
 }

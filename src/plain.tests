@@ -1,5 +1,7 @@
 // Slow and obvious versions to test against. They call none of the package's code.
 
+import ./format { Settings }
+
 // Tries every distance.
 pub fn longest_match(data: [u8], at: Int, window_size: Int, max_length: Int) -> Int {
   var longest = 0
@@ -33,7 +35,13 @@ fn match_length(data: [u8], at: Int, distance: Int, max_length: Int) -> Int {
 }
 
 // The size of the shortest stream, found by trying every length of match at every position.
-pub fn shortest_stream(data: [u8], window_bits: Int, length_bits: Int) -> Int {
+pub fn shortest_stream(data: [u8], settings: Settings) -> Int {
+  (window_bits, length_bits) = (settings.window_bits, settings.length_bits)
+  asked = settings.differences else return shortest_ordinary(data, window_bits, length_bits)
+  1 + shortest_ordinary(differences(data, asked.stride, asked.passes), window_bits, length_bits)
+}
+
+fn shortest_ordinary(data: [u8], window_bits: Int, length_bits: Int) -> Int {
   min_length = shortest_match(window_bits, length_bits)
   max_length = min_length + (1 << length_bits) - 2
   longest = longest_matches(data, 1 << window_bits, max_length)
@@ -84,18 +92,26 @@ fn BitReader.field(edit self, bits: Int) -> Int? {
 }
 
 // Reads one bit at a time, and keeps all of its output in place of a window.
-pub fn decode(stream: [u8], window_bits: Int, length_bits: Int) -> Outcome {
+pub fn decode(stream: [u8], settings: Settings) -> Outcome {
   var reader = BitReader { stream }, bytes = List<u8>()
-  ending = read_tokens(edit reader, edit bytes, window_bits, length_bits) else :truncated
+  ending = read_tokens(edit reader, edit bytes, settings) else :truncated
+  if settings.differences is some(asked) {
+    for _ in 0..asked.passes {
+      for at in Int(asked.stride)..bytes.size {
+        bytes[at] = u8((Int(bytes[at]) + bytes[at - asked.stride]) % 256)
+      }
+    }
+  }
+
   Outcome { bytes, ending, consumed: reader.at.ceil_div(8) }
 }
 
-fn read_tokens(
-  edit reader: BitReader,
-  edit bytes: List<u8>,
-  window_bits: Int,
-  length_bits: Int,
-) -> Ending? {
+fn read_tokens(edit reader: BitReader, edit bytes: List<u8>, settings: Settings) -> Ending? {
+  if settings.differences is some(asked) {
+    if try reader.field(8) != 16 * (Int(asked.stride) - 1) + asked.passes { return :wrong_header }
+  }
+
+  (window_bits, length_bits) = (Int(settings.window_bits), Int(settings.length_bits))
   if (try reader.field(4), try reader.field(4)) != (window_bits, length_bits) {
     return :wrong_header
   }

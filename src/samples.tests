@@ -2,6 +2,11 @@
 
 import random
 
+// Reads bytes such as "11 48 01".
+pub fn hex(text: Str) -> List<u8> {
+  text.words().map(word => u8(word.parse_digits(16) else panic("{word} isn't hex")))
+}
+
 // Returns noise, runs and repeats. Many of the repeats are near the edge of some window.
 pub fn repetitive(seed: Int, size: Size) -> List<u8> {
   var rng = random.new(seed), data = List<u8>()

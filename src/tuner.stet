@@ -1,8 +1,10 @@
 // Tries settings on sample data, and picks the best that fit a memory limit.
 
-import ./encoder { shortest_size }
-import ./format { Settings }
+import ./differences
+import ./encoder
+import ./format { Differences, Settings }
 import ./matches { Finder, Match }
+import ./meaning
 
 // The settings, the exact bytes that their decoder takes, and the size of the sample's stream.
 pub data Tuning { settings: Settings, memory: Size, encoded_size: Size }
@@ -42,7 +44,7 @@ pub fn tune(sample: [u8], memory_limit: Int, candidates: [Settings]) -> Tuning f
     every other in candidates {
       if other.decoder_memory() <= memory_limit {
         (result.encoded_size, result.memory)
-          <= (shortest_size(sample, other.widths()), other.decoder_memory())
+          <= (encoder.encoded_size(sample, other), other.decoder_memory())
       }
     }
   }
@@ -51,7 +53,7 @@ pub fn tune(sample: [u8], memory_limit: Int, candidates: [Settings]) -> Tuning f
   claim if succeeds {
     every other in candidates[..candidates.find(result.settings) else 0] {
       other.decoder_memory() != result.memory
-        or shortest_size(sample, other.widths()) != result.encoded_size
+        or encoder.encoded_size(sample, other) != result.encoded_size
     }
   }
 
@@ -70,32 +72,46 @@ fn try_each(sample: [u8], candidates: [Settings]) -> List<Tuning> {
   claim result.size == candidates.size
   claim every i, settings in candidates { is_trial_of(result[i], sample, settings) }
 
-  finder = Finder(sample)
-  order = candidates.sorted_indexes((a, b) => a.window_bits < b.window_bits)
+  order = candidates.sorted_indexes((a, b) => sharing_key(a) < sharing_key(b))
   var trials = candidates.map(settings => Tuning { settings, memory: 0, encoded_size: 0 })
-  var found = List<Match>(), window_size = 0
+  var finder = Finder([]), found = List<Match>(), last: Settings? = none
   for done, at in order {
-    // The matches that are kept are the right ones for the last window.
-    invariant window_size == 0 or matches.are_longest(found, sample, window_size)
+    // The matches that are kept are the right ones for the last candidate.
+    invariant if last is some(tried) {
+      finder.data == meaning.differences_of(sample, tried.differences)
+        and matches.are_longest(found, finder.data, tried.window_size())
+    }
 
     // So each trial so far is what it would have been without the sharing.
     invariant every i in 0..done { is_trial_of(trials[order[i]], sample, candidates[order[i]]) }
 
     settings = candidates[at]
-    if settings.window_size() != window_size {
-      window_size = settings.window_size()
-      found = finder.longest(window_size)
+    shares_finder = last is some(tried) and tried.differences == settings.differences
+    if not shares_finder { finder = finder_for(sample, settings.differences) }
+    if not shares_finder or last?.window_bits != settings.window_bits {
+      found = finder.longest(settings.window_size())
     }
 
-    encoded_size = encoder.stream_size(found, settings.widths(), proof_only(sample))
+    last = settings
+    encoded_size = encoder.stream_size(found, settings, proof_only(sample))
     trials[at] = Tuning { settings, memory: settings.decoder_memory(), encoded_size }
   }
 
   trials
 }
 
+fn sharing_key(settings: Settings) -> (u8, u8) {
+  (settings.differences.map(format.to_first_byte) else 0, settings.window_bits)
+}
+
+fn finder_for(sample: [u8], asked: Differences?) -> Finder {
+  claim result.data == meaning.differences_of(sample, asked)
+
+  Finder(differences.of(sample, asked else return Finder(sample)))
+}
+
 spec fn is_trial_of(trial: Tuning, sample: [u8], settings: Settings) -> Bool {
   trial.settings == settings
     and trial.memory == settings.decoder_memory()
-    and trial.encoded_size == shortest_size(sample, settings.widths())
+    and trial.encoded_size == encoder.encoded_size(sample, settings)
 }

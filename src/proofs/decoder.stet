@@ -54,6 +54,21 @@ spec fn Machine.is_between_calls(self) -> Bool {
   @has_decoded(@history.consumed, @history.consumed.size, @history.produced)
 }
 
+// Whether the header's first byte has been dealt with as the stage says, and the recent sums are
+// those of the differences so far.
+spec fn Machine.can_undo(self) -> Bool {
+  asked = @differences()
+    else return @first_byte == 0 and @history.first == [] and @stage is not :first_byte | :refused
+
+  differences.has_recent_sums(@memory[@window_size()..], @history.produced, asked)
+    and match @stage {
+      :first_byte => @history.first == [] and @history.consumed == []
+      :refused =>
+        @history.first.size == 1 and @history.first[0] != @first_byte and @history.consumed == []
+      else => @history.first == [@first_byte]
+    }
+}
+
 // What's true during a call. The window and the history are still as the call found them.
 spec fn Machine.is_partway(self, input: [u8], output: [u8], at: Cursor) -> Bool {
   @is_at(@stream(input), @consumed(at), @produced(at))

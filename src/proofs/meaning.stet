@@ -243,3 +243,44 @@ pub proof fn step_from(stream: [u8], widths: Widths, bit: Int, count: Int) {
     boundary_after_literal(stream, widths, bit, count)
   }
 }
+
+// More input never takes back a byte, and changes nothing once a stream has finished or failed.
+proof fn more_ordinary_input_only_adds(start: [u8], stream: [u8], widths: Widths) {
+  require start.is_prefix_of(stream)
+  claim outcome(start, widths).bytes.is_prefix_of(outcome(stream, widths).bytes)
+  claim if outcome(start, widths).ending != :truncated {
+    outcome(start, widths) == outcome(stream, widths)
+  }
+
+  unfold outcome(start, widths)
+  if start.size > 0 and start[0] == header(widths) {
+    limit = 8 * start.size
+    same_bits_read_alike(start, stream, widths, limit, 8, [])
+    reading_resumes(stream, widths, limit, 8 * stream.size, 8, [])
+    reading_stops(start, widths, limit, 8, [])
+    stop = read_tokens(start, widths, limit, 8, [])
+    end = token_end(start, widths, stop.bit)
+    if end <= limit {
+      same_bits_give_same_token(start, stream, widths, limit, stop.bit)
+    }
+  }
+}
+
+// Nothing after the byte where a stream finishes or fails makes any difference.
+proof fn later_ordinary_input_is_ignored(stream: [u8], other: [u8], widths: Widths) {
+  whole = outcome(stream, widths)
+
+  require whole.ending != :truncated, stream.first_items(max(whole.size, 0)).is_prefix_of(other)
+
+  claim outcome(other, widths) == whole
+
+  if stream[0] != header(widths) { return }
+  unfold outcome(stream, widths)
+  limit = 8 * whole.size
+  same_bits_read_alike(stream, other, widths, limit, 8, [])
+  stop = read_tokens(stream, widths, 8 * stream.size, 8, [])
+  reading_stops(stream, widths, 8 * stream.size, 8, [])
+  reading_needs_no_more(stream, widths, limit, 8 * stream.size, 8, [])
+  reading_resumes(other, widths, limit, 8 * other.size, 8, [])
+  same_bits_give_same_token(stream, other, widths, limit, stop.bit)
+}

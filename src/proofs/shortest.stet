@@ -101,9 +101,14 @@ proof fn no_tokens_are_cheaper(stream: [u8], widths: Widths, data: [u8], bit: In
   }
 }
 
-pub proof fn no_stream_is_shorter(stream: [u8], widths: Widths, data: [u8]) {
+proof fn no_ordinary_stream_is_shorter(stream: [u8], widths: Widths, data: [u8]) {
   require meaning.spells(stream, widths, data)
   claim shortest_size(data, widths) <= stream.size
 
   no_tokens_are_cheaper(stream, widths, data, 8, 0)
+}
+
+pub proof fn no_stream_is_shorter(stream: [u8], settings: Settings, data: [u8]) {
+  require meaning.spells_data(stream, settings, data)
+  claim encoded_size(data, settings) <= stream.size
 }

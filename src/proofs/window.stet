@@ -5,7 +5,7 @@ part of decoder
 // The byte that came `back` bytes before this call's output.
 spec fn Machine.recalled(self, back: Int) -> u8 {
   at = @window_next - back
-  byte_or_zero(@window, if at >= 0 { at } else { at + @window.size })
+  byte_or_zero(@memory, if at >= 0 { at } else { at + @window_size() })
 }
 
 // The byte that came `distance` before output[at], which may be from an earlier call.
@@ -16,7 +16,7 @@ spec fn Machine.byte_before(self, output: [u8], at: Int, distance: Int) -> u8 {
 // Whether the window has the end of data[..count], or as much of it as fits.
 spec fn Machine.remembers(self, data: [u8], count: Int) -> Bool {
   0 <= count <= data.size
-    and @window_filled() == min(count, @window.size)
+    and @window_filled() == min(count, @window_size())
     and every back in 1..=@window_filled() { @recalled(back) == data[count - back] }
 }
 
@@ -38,7 +38,7 @@ proof fn Machine.copy_gives_data(
   distance: Int,
 ) {
   require @remembers(data, offset), starts_with_data(output, start, data, offset)
-  require distance <= @window.size, repeats(data, offset + start, offset + output.size, distance)
+  require distance <= @window_size(), repeats(data, offset + start, offset + output.size, distance)
   require every i in start..output.size { output[i] == @byte_before(output, i, distance) }
   claim starts_with_data(output, output.size, data, offset)
 
