@@ -1,7 +1,7 @@
 import random
 import ./encoder
 import ./plain { Outcome }
-import ./samples
+import ./samples { hex }
 
 // The most input and output that a call is given.
 const piece_sizes = [1, 7, 50, 300, 5000]
@@ -55,6 +55,18 @@ test "pieces make no difference, at any setting" {
   }
 }
 
+test "nor with any differences" {
+  for seed in 0..32 {
+    asked = Differences { stride: u8(seed % 16 + 1), passes: u8(seed / 16 + 1) }
+    settings = Settings { ..format.all_settings[seed * 7 % 96], differences: asked }
+
+    // This is the ordinary stream of repetitive differences, so it has many matches.
+    rest =
+      encoder.encode(samples.repetitive(seed, 1500), Settings { ..settings, differences: none })
+    check_against_model(concat([[format.to_first_byte(asked)], rest, "and more"]), settings)
+  }
+}
+
 test "nor when the largest window wraps around" {
   settings = Settings { window_bits: 15, length_bits: 8 }
   check_against_model(encoder.encode(samples.repetitive(1, 80_000), settings), settings)
@@ -72,7 +84,8 @@ test "nor in a stream that turns into noise" (seed: u16, settings: Settings, noi
 }
 
 test "a pause at every pair of an input and an output byte" {
-  settings = Settings { window_bits: 5, length_bits: 5 }
+  asked: Differences? = each(none, Differences { stride: 3, passes: 2 })
+  settings = Settings { window_bits: 5, length_bits: 5, differences: asked }
   data = samples.repetitive(3, 200)
   stream = encoder.encode(data, settings)
   for input_size in 0..=stream.size {
@@ -145,4 +158,75 @@ test "a reset at any point leaves nothing of the last stream" (seed: u16, room: 
 
   decoder.reset()
   expect decode_in_pieces(edit decoder, stream, 7, 7) == plain.decode(stream, Settings {})
+}
+
+const by_twos = Settings { differences: Differences { stride: 2 } }
+const ramp = hex("10 00 13 00 16 00 19 00 1C")
+const ramp_stream = hex("11 48 20 00 18 58 01 01")
+
+test "a table comes back a byte at a time, and into an output of exactly its size" {
+  var decoder = Decoder(by_twos), output = [u8(0); 9]
+  expect decode_in_pieces(edit decoder, ramp_stream, 1, 1)
+    == Outcome { bytes: ramp, ending: :finished, consumed: 8 }
+
+  decoder.reset()
+  expect decoder.decode(ramp_stream, edit output)
+    == Progress { status: :finished, consumed: 8, produced: 9 }
+  expect output == ramp
+}
+
+test "a table that's cut short gives its own bytes, and a reset forgets them" {
+  var decoder = Decoder(by_twos), output = [u8(0); 11]
+  expect decoder.decode(ramp_stream[..6], edit output)
+    == Progress { status: :needs_input, consumed: 6, produced: 3 }
+  expect output[..3] == hex("10 00 13")
+
+  decoder.reset()
+  expect decoder.decode(hex("11 48 F0 1D 18 00 D0 02 02"), edit output).status == :finished
+  expect output == hex("F8 07 FB 07 FE 07 01 07 04 07 07")
+}
+
+test "the bytes before damage are the table's own" {
+  var decoder = Decoder(by_twos), output = [u8(0); 64]
+  expect decoder.decode(hex("11 48 20 00 18 58 01 81"), edit output) fails Damaged {
+    damage: :bad_padding,
+    consumed: 8,
+    produced: 9,
+  }
+
+  expect output[..9] == ramp
+}
+
+fn check_wrong_header(settings: Settings, stream: [u8], consumed: Size) {
+  for piece_size in [1, 50] {
+    var decoder = Decoder(settings), output = [u8(0); 64]
+    expect decode_in_pieces(edit decoder, stream, piece_size, 50)
+      == Outcome { bytes: [], ending: :wrong_header, consumed }
+
+    // Even a good stream is refused until a reset.
+    good = encoder.encode(ramp, settings)
+    expect decoder.decode(good, edit output) fails Damaged {
+      damage: :wrong_header,
+      consumed: 0,
+      ..,
+    }
+
+    decoder.reset()
+    expect decode_in_pieces(edit decoder, good, piece_size, 50).bytes == ramp
+  }
+}
+
+test "a header is refused at the first byte that differs" {
+  check_wrong_header(by_twos, hex("48 01"), 1)
+  check_wrong_header(by_twos, hex("12 48 01"), 1)
+  check_wrong_header(by_twos, hex("11 47 01"), 2)
+  check_wrong_header(Settings {}, ramp_stream, 1)
+}
+
+test "a reset at any point leaves no sums behind" (seed: u16, settings: Settings, room: u8) {
+  stream = encoder.encode(samples.repetitive(seed, 200), settings)
+  var decoder = Decoder(settings), output = [u8(0); 256]
+  _ = decoder.decode(stream.first_items(seed % 256), edit output[..room])
+  decoder.reset()
+  expect decode_in_pieces(edit decoder, stream, 7, 7) == plain.decode(stream, settings)
 }
