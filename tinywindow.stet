@@ -33,8 +33,12 @@ pub type Ending = meaning.Ending
 pub type Tuning = tuner.Tuning
 pub type TuneError = tuner.TuneError
 
-// Every pair of widths that the format allows.
+// All 3,168 settings: the 96 without differences, then those with one pass by rising stride, and
+// then those with two.
 pub const all_settings: List<Settings> = format.all_settings
+
+// Just the 96 without differences, which are every pair of widths that the format allows.
+pub const ordinary_settings: List<Settings> = format.ordinary_settings
 
 // Tries each candidate whose decoder takes at most memory_limit bytes, and returns the one that
 // encodes the sample smallest. A tie goes to less memory, and then to the earlier candidate.

@@ -57,3 +57,25 @@ test "a failure in a two-byte header says which byte" {
   expect decode(hex("11 11 48 01")) fails :damaged(:wrong_header, 1)
   expect decode(hex("13 48 01")) fails :damaged(:wrong_header, 0)
 }
+
+test "the tuner finds a table's differences, unless it's asked for the ordinary settings" {
+  numbers = List.filled_by(4096 * 4, at => u32(32_768 + 24 * (at / 4)).le_bytes()[at % 4])
+  settings = Settings { window_bits: 7, length_bits: 8, differences: Differences { stride: 4 } }
+  expect tune(numbers, 300) == Tuning { settings, memory: 172, encoded_size: 148 }
+  expect tune(numbers, 300, ordinary_settings) == Tuning {
+    settings: Settings { window_bits: 4, length_bits: 2 },
+    memory: 56,
+    encoded_size: 8586,
+  }
+}
+
+test "it leaves differences out where they don't help" {
+  words = "red green blue ".repeat(1000)
+  expect tune(words, 300) == Tuning {
+    settings: Settings { window_bits: 4, length_bits: 8 },
+    memory: 56,
+    encoded_size: 115,
+  }
+
+  expect tune(words, 55) fails :nothing_fits(56)
+}

@@ -1,7 +1,7 @@
 // Times the codec on whatever is in standard input.
 
 import io
-import tinywindow { Decoder, Settings }
+import tinywindow { Decoder, Differences, Settings }
 
 const rounds = 3
 
@@ -30,7 +30,9 @@ fn report<E>(name: Str, data_size: Size, work: fn() -> Int fails E) fails E {
 
 fn main() {
   data = io.read_stdin()
-  for settings in [Settings {}, Settings { window_bits: 15, length_bits: 8 }] {
+  largest = Settings { window_bits: 15, length_bits: 8 }
+  with_differences = Settings { differences: Differences { stride: 2, passes: 2 } }
+  for settings in [Settings {}, largest, with_differences] {
     Console.print("{settings}")
     report("encode", data.size, () => tinywindow.encode(data, settings).size)
     stream = tinywindow.encode(data, settings)
@@ -44,8 +46,17 @@ fn main() {
     }
   }
 
-  Console.print("All settings")
+  Console.print("The ordinary settings")
   for limit in [512, 65_536] {
-    report("tune for {limit} bytes", data.size, () => tinywindow.tune(data, limit).encoded_size)
+    report(
+      "tune for {limit} bytes",
+      data.size,
+      () => tinywindow.tune(data, limit, tinywindow.ordinary_settings).encoded_size,
+    )
   }
+
+  // This is slow, so it gets only the start of the data.
+  sample = data.first_items(256 << 10)
+  Console.print("All settings")
+  report("tune for 512 bytes", sample.size, () => tinywindow.tune(sample, 512).encoded_size)
 }

@@ -49,7 +49,7 @@ fn check_against_model(stream: [u8], settings: Settings) {
 }
 
 test "pieces make no difference, at any setting" {
-  for seed, settings in format.all_settings {
+  for seed, settings in format.ordinary_settings {
     stream = encoder.encode(samples.repetitive(seed, 1500), settings)
     check_against_model(concat([stream, "and what comes after it"]), settings)
   }
@@ -58,7 +58,7 @@ test "pieces make no difference, at any setting" {
 test "nor with any differences" {
   for seed in 0..32 {
     asked = Differences { stride: u8(seed % 16 + 1), passes: u8(seed / 16 + 1) }
-    settings = Settings { ..format.all_settings[seed * 7 % 96], differences: asked }
+    settings = Settings { ..format.ordinary_settings[seed * 7 % 96], differences: asked }
 
     // This is the ordinary stream of repetitive differences, so it has many matches.
     rest =

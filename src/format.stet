@@ -121,8 +121,19 @@ pub fn settings_of(stream: [u8]) -> Settings? {
   Settings { ..try from_header(try stream.get(1)), differences }
 }
 
-// Ordered by length_bits, and then by window_bits.
-pub const all_settings: List<Settings> = List.filled_by(256, n => u8(n)).filter_map(from_header)
+// Those without differences, ordered by length_bits, and then by window_bits.
+pub const ordinary_settings: List<Settings> =
+  List.filled_by(256, n => u8(n)).filter_map(from_header)
+
+// Ordered by passes, and then by stride.
+const all_differences: List<Differences> =
+  List.filled_by(32, n => Differences { stride: u8(n % 16 + 1), passes: u8(n / 16 + 1) })
+
+// The ordinary settings, and then those again with each kind of differences.
+pub const all_settings: List<Settings> = ordinary_settings
+  + all_differences.flat_map(differences => {
+    ordinary_settings.map(settings => Settings { ..settings, differences })
+  })
 
 pub type Damage = wrong_header | bad_distance | bad_padding
 

@@ -28,5 +28,15 @@ test "the settings are read from the whole of a two-byte header" {
 
 test "every pair of widths is listed once" {
   settings = Settings { window_bits: u8(each(4..16)), length_bits: u8(each(1..9)) }
-  expect all_settings.count(listed => listed == settings) == 1
+  expect ordinary_settings.count(listed => listed == settings) == 1
+}
+
+test "all the settings are listed, by passes, stride, length and then window" {
+  keys = all_settings.map(settings => {
+    (passes, stride) = (settings.differences?.passes else 0, settings.differences?.stride else 0)
+    (passes, stride, settings.length_bits, settings.window_bits)
+  })
+
+  expect keys.size == 3168 and every i in 1..keys.size { keys[i - 1] < keys[i] }
+  expect all_settings[..96] == ordinary_settings
 }
