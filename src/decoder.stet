@@ -82,7 +82,7 @@ inline fn Machine.window_size(self) -> Size { @widths.window_size() }
 
 inline fn Machine.differences(self) -> Differences? { format.from_first_byte(@first_byte) }
 
-// How far the stream has come. This is one field so that it takes one byte.
+// How far the stream has come, in order. This is one field so that it takes one byte.
 type Stage =
   | first_byte  // The first byte of a two-byte header is next.
   | refused     // That byte was wrong.
@@ -94,7 +94,9 @@ fn first_stage(first_byte: u8) -> Stage {
   if first_byte == 0 { :header } else { :first_byte }
 }
 
-inline fn Machine.is_past_header(self) -> Bool { @stage is :filling | :wrapped }
+inline fn Machine.is_past_first_byte(self) -> Bool { Int(@stage) >= Int(Stage.header) }
+
+inline fn Machine.is_past_header(self) -> Bool { Int(@stage) > Int(Stage.header) }
 
 type Distance = u16 where it >= 1
 type Token = literal(u8) | repeat(length: u16, distance: Distance) | end
@@ -170,11 +172,23 @@ pub fn Decoder.decode(edit self, input: [u8], edit output: [u8]) -> Progress fai
     }
   }
 
-  if @machine.first_byte == 0 {
-    @machine.decode_ordinary(input, edit output)
-  } else {
-    @machine.decode_differences(input, edit output)
+  var skipped = 0
+  if not @machine.is_past_first_byte() {
+    if not @machine.read_first_byte(input) {
+      return Progress { status: :needs_input, consumed: 0, produced: 0 }
+    }
+
+    skipped = 1
   }
+
+  spec earlier = @machine.history.produced
+  progress = @machine.decode_ordinary(input[skipped..], edit output) catch e {
+    @machine.undo(edit output[..e.produced], proof_only(earlier))
+    fail Damaged { ..e, consumed: skipped + e.consumed }
+  }
+
+  @machine.undo(edit output[..progress.produced], proof_only(earlier))
+  Progress { ..progress, consumed: skipped + progress.consumed }
 }
 
 // Whether this decoder's records are those of `before`, and then the start of each buffer.
@@ -196,40 +210,30 @@ pub spec fn Decoder.outcome_so_far(self, ending: meaning.Ending) -> meaning.Outc
   meaning.Outcome { bytes: @all_produced(), ending, size: @all_consumed().size }
 }
 
-// Reads the header's first byte, decodes the ordinary stream after it, and undoes the differences.
-fn Machine.decode_differences(edit self, input: [u8], edit output: [u8]) -> Progress fails Damaged {
+// Consumes the first byte of a two-byte header. Returns false if there's no input.
+fn Machine.read_first_byte(edit self, input: [u8]) -> Bool fails Damaged {
   if @stage == :refused {
     fail Damaged { damage: :wrong_header, consumed: 0, produced: 0 }
   }
 
-  var skipped = 0
-  if @stage == :first_byte {
-    byte = input.first() else return Progress { status: :needs_input, consumed: 0, produced: 0 }
-    @history = proof_only(History { first: [byte] })
-    if byte != @first_byte {
-      @stage = :refused
-      fail Damaged { damage: :wrong_header, consumed: 1, produced: 0 }
-    }
-
-    (@stage, skipped) = (:header, 1)
+  byte = input.first() else return false
+  @history = proof_only(History { first: [byte] })
+  @stage = if byte == @first_byte { :header } else { :refused }
+  if @stage == :refused {
+    fail Damaged { damage: :wrong_header, consumed: 1, produced: 0 }
   }
 
-  spec earlier = @history.produced
-  progress = @decode_ordinary(input[skipped..], edit output) catch e {
-    @undo(edit output[..e.produced], proof_only(earlier))
-    fail Damaged { ..e, consumed: skipped + e.consumed }
-  }
-
-  @undo(edit output[..progress.produced], proof_only(earlier))
-  Progress { ..progress, consumed: skipped + progress.consumed }
+  true
 }
 
+// Turns what a call has decoded into data, if it's differences. The window has to have it already.
 inline fn Machine.undo(edit self, edit piece: [u8], earlier: ProofOnly<List<u8>>) {
   if @differences() is some(asked) {
     differences.undo(edit piece, edit @memory[@window_size()..], asked, earlier)
   }
 }
 
+// Decodes the ordinary stream. This is called from just one place, so that all of it is inlined.
 inline fn Machine.decode_ordinary(edit self, input: [u8], edit output: [u8]) -> Progress
     fails Damaged {
   proof @starts_partway(input, output)
@@ -548,12 +552,13 @@ fn Machine.copy_match(self, edit output: [u8], start: Size, distance: Distance) 
   claim every i in 0..min(start, output.size) { output[i] == (old output)[i] }
   claim every i in start..output.size { output[i] == @byte_before(output, i, distance) }
 
+  size = @window_size()
   var to = start
   while to < min(distance, output.size) {
     invariant to == start or start <= to <= min(distance, output.size)
 
     from = @window_index(distance - to)
-    count = min(min(distance, output.size) - to, @window_size() - from)
+    count = min(min(distance, output.size) - to, size - from)
     output[to..to + count].copy_from(@memory[from..from + count])
     to += count
   }
@@ -578,14 +583,17 @@ fn Machine.remember(edit self, written: [u8]) {
     @recalled(back) == (old self).byte_before(written, written.size, back)
   }
 
-  kept = written.last_items(@window_size())
-  before_wrap = min(kept.size, @window_size() - @window_next)
-  @memory[@window_next..@window_next + before_wrap].copy_from(kept[..before_wrap])
-  if @window_next + kept.size < @window_size() {
-    @window_next += u16(kept.size)
-  } else {
-    @window_next = u16(kept.size - before_wrap)
-    @memory[..@window_next].copy_from(kept[before_wrap..])
-    @stage = :wrapped
+  size = @window_size()
+  if @window_next + written.size < size {
+    @memory[@window_next..@window_next + written.size].copy_from(written)
+    @window_next += u16(written.size)
+    return
   }
+
+  kept = written.last_items(size)
+  before_wrap = size - @window_next
+  @memory[@window_next..size].copy_from(kept[..before_wrap])
+  @window_next = u16(kept.size - before_wrap)
+  @memory[..@window_next].copy_from(kept[before_wrap..])
+  @stage = :wrapped
 }
