@@ -114,6 +114,15 @@ pub proof fn decoding_in_pieces_undoes_encoding(
   }
 }
 
+// However little of the stream arrives, each byte that I'm given is my data's own, and never a
+// difference.
+pub proof fn cut_stream_gives_own_bytes(decoder: Decoder, data: [u8], size: Size, pieces: [Piece]) {
+  stream = tinywindow.encode(data, decoder.settings())
+  claim decode_in_pieces(decoder, stream.first_items(size), pieces).bytes.is_prefix_of(data)
+
+  meaning.more_input_only_adds(stream.first_items(size), stream, decoder.settings())
+}
+
 // If `decode` accepts a stream, it calls any shorter start of that stream truncated.
 pub proof fn decode_refuses_cut_stream(stream: [u8], size: Size, max_bytes: Size) {
   require size < stream.size
@@ -144,8 +153,47 @@ pub proof fn tuning_tries_everything(sample: [u8], memory_limit: Int, other: Set
   require other.decoder_memory() <= memory_limit
   claim tinywindow.tune(sample, memory_limit).encoded_size <= tinywindow.encode(sample, other).size
 
-  // The list has the 12 window sizes for each length in turn.
-  prove tinywindow.all_settings[12 * (Int(other.length_bits) - 1) + other.window_bits - 4] == other
+  is_listed(other)
+}
+
+// Every setting is in the one list, and exactly those without differences are in the other.
+pub proof fn is_listed(settings: Settings) {
+  claim tinywindow.all_settings.has(settings)
+  claim tinywindow.ordinary_settings.has(settings) == (settings.differences is none)
+
+  prove listed[place_of(settings)] == settings
+
+  if settings.differences is none {
+    prove tinywindow.ordinary_settings[place_of(settings)] == settings
+  }
+}
+
+// The list is too long for a proof to read, so the build checks its order.
+type InOrder = List<Settings>
+  where it.size == 3168 and every i in 0..it.size { place_of(it[i]) == i }
+
+const listed: InOrder = tinywindow.all_settings
+
+// There are 12 window sizes for each length, and 96 pairs of those for each kind of differences.
+fn place_of(settings: Settings) -> Int {
+  group = match settings.differences {
+    some(asked) => 16 * (Int(asked.passes) - 1) + asked.stride
+    none => 0
+  }
+
+  96 * group + 12 * (Int(settings.length_bits) - 1) + settings.window_bits - 4
+}
+
+// Allowing differences never makes the result larger, and never makes the tuner fail.
+pub proof fn differences_never_hurt(sample: [u8], memory_limit: Int) {
+  claim if tinywindow.tune(sample, memory_limit, tinywindow.ordinary_settings) returns without {
+    tinywindow.tune(sample, memory_limit).encoded_size <= without.encoded_size
+  }
+
+  if tinywindow.tune(sample, memory_limit, tinywindow.ordinary_settings) returns without {
+    is_listed(without.settings)
+    tuning_tries_everything(sample, memory_limit, without.settings)
+  }
 }
 
 // An output of exactly the data's size is enough to finish.

@@ -181,13 +181,20 @@ pub fn Decoder.decode(edit self, input: [u8], edit output: [u8]) -> Progress fai
     skipped = 1
   }
 
-  spec earlier = @machine.history.produced
+  spec (earlier, rest) = (@machine.history.produced, @machine.stream(input[skipped..]))
+  prove (old self).all_consumed() + input == @machine.history.first + rest
+  proof meaning.after_first_byte(@machine.history.first, rest, (old self).settings())
   progress = @machine.decode_ordinary(input[skipped..], edit output) catch e {
     @machine.undo(edit output[..e.produced], proof_only(earlier))
     fail Damaged { ..e, consumed: skipped + e.consumed }
   }
 
   @machine.undo(edit output[..progress.produced], proof_only(earlier))
+  proof meaning.start_gives_start_of_data(
+    @machine.history.produced,
+    outcome(rest, @machine.widths).bytes,
+    @machine.differences(),
+  )
   Progress { ..progress, consumed: skipped + progress.consumed }
 }
 
@@ -212,6 +219,28 @@ pub spec fn Decoder.outcome_so_far(self, ending: meaning.Ending) -> meaning.Outc
 
 // Consumes the first byte of a two-byte header. Returns false if there's no input.
 fn Machine.read_first_byte(edit self, input: [u8]) -> Bool fails Damaged {
+  proved require @is_between_calls() and @can_undo() and not @is_past_first_byte()
+  claim @is_between_calls() and @can_undo()
+  claim @history.consumed == [] and @history.produced == []
+  claim if succeeds and result {
+    input.size > 0
+      and input[0] == @first_byte
+      and old @history.first == []
+      and @is_past_first_byte()
+  }
+
+  claim if succeeds and not result {
+    input.size == 0 and old @history.first == [] and @history.first == []
+  }
+
+  claim if fails e {
+    e.damage == :wrong_header
+      and e.produced == 0
+      and @stage == :refused
+      and e.consumed <= input.size
+      and @history.first == old @history.first + input[..e.consumed]
+  }
+
   if @stage == :refused {
     fail Damaged { damage: :wrong_header, consumed: 0, produced: 0 }
   }
@@ -228,6 +257,19 @@ fn Machine.read_first_byte(edit self, input: [u8]) -> Bool fails Damaged {
 
 // Turns what a call has decoded into data, if it's differences. The window has to have it already.
 inline fn Machine.undo(edit self, edit piece: [u8], earlier: ProofOnly<List<u8>>) {
+  proved require @is_between_calls() and @history.produced == earlier + piece
+  proved require if @differences() is some(asked) {
+    differences.has_recent_sums(@recent_sums(), earlier, asked)
+  }
+
+  claim @is_between_calls()
+  claim if @differences() is some(asked) {
+    differences.has_recent_sums(@recent_sums(), @history.produced, asked)
+  }
+
+  claim meaning.data_of(@history.produced, @differences())
+    == meaning.data_of(earlier, @differences()) + piece
+
   if @differences() is some(asked) {
     differences.undo(edit piece, edit @memory[@window_size()..], asked, earlier)
   }
@@ -236,6 +278,27 @@ inline fn Machine.undo(edit self, edit piece: [u8], earlier: ProofOnly<List<u8>>
 // Decodes the ordinary stream. This is called from just one place, so that all of it is inlined.
 inline fn Machine.decode_ordinary(edit self, input: [u8], edit output: [u8]) -> Progress
     fails Damaged {
+  spec whole = outcome((old self).stream(input), old @widths)
+
+  proved require @is_between_calls() and @is_past_first_byte()
+  claim @is_between_calls() and @is_past_first_byte()
+  claim @history.first == old @history.first and @recent_sums() == (old self).recent_sums()
+  claim @history.produced.is_prefix_of(whole.bytes)
+  claim if fails e {
+    @history.has_added(old @history, input, e.consumed, output, e.produced)
+      and @history.is_all_of(whole, :damaged(e.damage))
+  }
+
+  claim if succeeds {
+    @history.has_added(old @history, input, result.consumed, output, result.produced)
+      and match result.status {
+        :needs_input => result.consumed == input.size and @history.is_all_of(whole, :truncated)
+        :needs_output =>
+          result.produced == output.size and @history.produced.size < whole.bytes.size
+        :finished => @history.is_all_of(whole, :finished)
+      }
+  }
+
   proof @starts_partway(input, output)
   var at = Cursor {}
   status = @run(input, edit output, edit at) catch damage {
@@ -256,7 +319,8 @@ inline fn Machine.end_call(edit self, input: [u8], output: [u8], at: Cursor) {
   claim @history.consumed == old @history.consumed + input[..at.consumed]
   claim @history.produced == old @history.produced + output[..at.produced]
   claim @history.produced.is_prefix_of((old self).data(input))
-  claim @is_between_calls()
+  claim @is_between_calls() and @is_past_first_byte()
+  claim @history.first == old @history.first and @recent_sums() == (old self).recent_sums()
 
   @remember(output[..at.produced])
   @history = proof_only(
@@ -582,6 +646,9 @@ fn Machine.remember(edit self, written: [u8]) {
   claim every back in 1..=@window_size() {
     @recalled(back) == (old self).byte_before(written, written.size, back)
   }
+
+  claim @stage == old @stage or (written.size > 0 and @stage == :wrapped)
+  claim @recent_sums() == (old self).recent_sums()
 
   size = @window_size()
   if @window_next + written.size < size {

@@ -49,8 +49,22 @@ fn add_back(edit piece: [u8], edit recent: [u8], earlier: ProofOnly<List<u8>>) {
 
   stride = recent.size
   count = min(stride, piece.size)
-  for i in 0..count { piece[i] = piece[i] +% recent[i] }
-  for i in stride..piece.size { piece[i] = piece[i] +% piece[i - stride] }
+  proof meaning.start_gives_start_of_sums(earlier, earlier + piece, stride)
+  for i in 0..count {
+    invariant every j in 0..i { piece[j] == whole[earlier.size + j] }
+    invariant every j in i..piece.size { piece[j] == (old piece)[j] }
+
+    proof meaning.sum_at(earlier + old piece, stride, earlier.size + i)
+    piece[i] = piece[i] +% recent[i]
+  }
+
+  for i in count..piece.size {
+    invariant every j in 0..i { piece[j] == whole[earlier.size + j] }
+    invariant every j in i..piece.size { piece[j] == (old piece)[j] }
+
+    proof meaning.sum_at(earlier + old piece, stride, earlier.size + i)
+    piece[i] = piece[i] +% piece[i - stride]
+  }
 
   recent.copy_items(count, 0, stride - count)
   recent[stride - count..].copy_from(piece[piece.size - count..])

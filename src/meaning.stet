@@ -2,7 +2,7 @@
 // plain reader that has the whole stream and keeps all of its output. It calls none of the
 // package's code.
 
-part proofs/meaning
+part proofs/meaning, proofs/sums
 
 import cursor/low_bits { bit_at, number_at }
 import ./format { Damage, Differences, Settings, Widths }
@@ -27,6 +27,8 @@ pub spec fn data_outcome(stream: [u8], settings: Settings) -> Outcome {
 // What an ordinary stream means.
 pub spec fn outcome(stream: [u8], widths: Widths) -> Outcome {
   opaque
+
+  claim 0 <= result.size <= stream.size
 
   if stream.size == 0 { return Outcome { bytes: [], ending: :truncated, size: 0 } }
   if stream[0] != header(widths) {
@@ -164,6 +166,8 @@ pub spec fn one_pass(bytes: [u8], stride: Int) -> [u8] {
 
 // The data that has these differences.
 pub spec fn data_of(bytes: [u8], differences: Differences?) -> [u8] {
+  claim result.size == bytes.size
+
   asked = differences else return bytes
   once = sums(bytes, asked.stride)
   if asked.passes == 1 { once } else { sums(once, asked.stride) }
@@ -188,6 +192,16 @@ pub proof fn more_input_only_adds(start: [u8], stream: [u8], settings: Settings)
   claim if data_outcome(start, settings).ending != :truncated {
     data_outcome(start, settings) == data_outcome(stream, settings)
   }
+
+  widths = widths_of(settings)
+  if settings.differences is none {
+    more_ordinary_input_only_adds(start, stream, widths)
+  } else if start.size > 0 {
+    more_ordinary_input_only_adds(start[1..], stream[1..], widths)
+    (some_bytes, all_bytes) =
+      (outcome(start[1..], widths).bytes, outcome(stream[1..], widths).bytes)
+    start_gives_start_of_data(some_bytes, all_bytes, settings.differences)
+  }
 }
 
 // Nothing after the byte where a stream finishes or fails makes any difference.
@@ -197,4 +211,10 @@ pub proof fn later_input_is_ignored(stream: [u8], other: [u8], settings: Setting
   require whole.ending != :truncated, stream.first_items(max(whole.size, 0)).is_prefix_of(other)
 
   claim data_outcome(other, settings) == whole
+
+  asked = settings.differences
+    else return later_ordinary_input_is_ignored(stream, other, widths_of(settings))
+  if stream[0] == first_byte(asked) {
+    later_ordinary_input_is_ignored(stream[1..], other[1..], widths_of(settings))
+  }
 }

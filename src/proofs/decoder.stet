@@ -5,6 +5,26 @@ part of decoder
 // The stream up to the end of a call's input.
 spec fn History.stream(self, input: [u8]) -> [u8] { @consumed + input }
 
+// Whether this is `before`, and then the start of each buffer.
+spec fn History.has_added(
+  self,
+  before: History,
+  input: [u8],
+  consumed: Int,
+  output: [u8],
+  produced: Int,
+) -> Bool {
+  0 <= consumed <= input.size
+    and 0 <= produced <= output.size
+    and @consumed == before.consumed + input[..consumed]
+    and @produced == before.produced + output[..produced]
+}
+
+// Whether it has come to where the ordinary stream ends, and that ends in this way.
+spec fn History.is_all_of(self, whole: meaning.Outcome, ending: meaning.Ending) -> Bool {
+  whole.bytes == @produced and whole.ending == ending and whole.size == @consumed.size
+}
+
 spec fn Machine.stream(self, input: [u8]) -> [u8] { @history.stream(input) }
 
 // The bytes that it stands for.
@@ -54,24 +74,26 @@ spec fn Machine.is_between_calls(self) -> Bool {
   @has_decoded(@history.consumed, @history.consumed.size, @history.produced)
 }
 
+spec fn Machine.recent_sums(self) -> [u8] { @memory[@window_size()..] }
+
 // Whether the header's first byte has been dealt with as the stage says, and the recent sums are
 // those of the differences so far.
 spec fn Machine.can_undo(self) -> Bool {
   asked = @differences()
     else return @first_byte == 0 and @history.first == [] and @stage is not :first_byte | :refused
 
-  differences.has_recent_sums(@memory[@window_size()..], @history.produced, asked)
-    and match @stage {
-      :first_byte => @history.first == [] and @history.consumed == []
-      :refused =>
-        @history.first.size == 1 and @history.first[0] != @first_byte and @history.consumed == []
-      else => @history.first == [@first_byte]
-    }
+  differences.has_recent_sums(@recent_sums(), @history.produced, asked) and match @stage {
+    :first_byte => @history.first == [] and @history.consumed == []
+    :refused =>
+      @history.first.size == 1 and @history.first[0] != @first_byte and @history.consumed == []
+    else => @history.first == [@first_byte]
+  }
 }
 
 // What's true during a call. The window and the history are still as the call found them.
 spec fn Machine.is_partway(self, input: [u8], output: [u8], at: Cursor) -> Bool {
-  @is_at(@stream(input), @consumed(at), @produced(at))
+  @is_past_first_byte()
+    and @is_at(@stream(input), @consumed(at), @produced(at))
     and @remembers(@data(input), @history.produced.size)
     and starts_with_data(output, at.produced, @data(input), @history.produced.size)
 }
@@ -83,7 +105,7 @@ spec fn Machine.ends_at(self, input: [u8], at: Cursor, ending: meaning.Ending) -
 }
 
 proof fn Machine.starts_partway(self, input: [u8], output: [u8]) {
-  require @is_between_calls()
+  require @is_between_calls(), @is_past_first_byte()
   claim @is_partway(input, output, Cursor {}) and @history.produced.is_prefix_of(@data(input))
 
   @only_depends_on_consumed(

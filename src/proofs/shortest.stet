@@ -111,4 +111,10 @@ proof fn no_ordinary_stream_is_shorter(stream: [u8], widths: Widths, data: [u8])
 pub proof fn no_stream_is_shorter(stream: [u8], settings: Settings, data: [u8]) {
   require meaning.spells_data(stream, settings, data)
   claim encoded_size(data, settings) <= stream.size
+
+  widths = meaning.widths_of(settings)
+  rest = if settings.differences is none { stream } else { stream[1..] }
+  packed = meaning.outcome(rest, widths).bytes
+  meaning.differences_are_unique(packed, settings.differences)
+  no_ordinary_stream_is_shorter(rest, widths, packed)
 }
