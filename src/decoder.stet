@@ -74,7 +74,7 @@ type Machine {
   first_byte: u8,  // The byte that stands for the differences, or 0 if there are none.
   history: ProofOnly<History> = proof_only(History {}),  // This takes one byte.
 }
-  where memory.size >= widths.window_size()
+  where memory.size == widths.window_size() + (format.from_first_byte(first_byte)?.memory() else 0)
     and window_next < widths.window_size()
     and match_distance <= widths.window_size()
 

@@ -114,6 +114,7 @@ pub fn stream_size(found: [Match], settings: Settings, data: ProofOnly<List<u8>>
 fn cheapest_plan(found: [Match], widths: Widths, data: ProofOnly<List<u8>>) -> Plan {
   proved require are_longest(found, data, widths.window_size())
   claim result.uses_match.size == found.size
+  claim result.stream_size <= 2 * found.size + 4
   claim every at in 0..found.size {
     not result.uses_match[at] or found[at].length >= widths.min_length()
   }
