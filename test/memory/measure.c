@@ -13,13 +13,13 @@ static const probe_Allocator counting = {allocate, allocate_zeros, resize, free}
 
 static uint8_t table[100000];
 
-static void measure(probe_Settings settings) {
-  probe_U8List stream = probe_encode((probe_Bytes){table, sizeof table}, &settings);
+static void measure(probe_Settings settings, size_t table_size, size_t memory) {
+  probe_U8List stream = probe_encode((probe_Bytes){table, table_size}, &settings);
 
   allocated = 0;
   probe_Decoder decoder;
   probe_new_decoder(&settings, &decoder);
-  assert(sizeof decoder + allocated == (size_t)probe_decoder_memory(&settings));
+  assert(sizeof decoder + allocated == memory && (size_t)probe_decoder_memory(&settings) == memory);
 
   allocated = 0;
   size_t consumed = 0, produced = 0;
@@ -32,10 +32,10 @@ static void measure(probe_Settings settings) {
     for (int i = 0; i < progress.produced; i++, produced++) assert(piece[i] == table[produced]);
   } while (progress.status == probe_Status_needs_output);
 
-  assert(progress.status == probe_Status_finished && produced == sizeof table);
+  assert(progress.status == probe_Status_finished && produced == table_size);
   assert(allocated == 0);
 
-  // A whole stream that's over its limit takes only the window and a list that grows to the limit.
+  // A whole stream that's over its limit takes only a decoder and a list that grows to the limit.
   for (int64_t max_bytes = 0; max_bytes <= 20000; max_bytes += 10000) {
     allocated = 0;
     assert(probe_is_too_large((probe_Bytes){stream.data, stream.size}, max_bytes));
@@ -50,6 +50,16 @@ int main(void) {
   probe_use_allocator(&counting);
   for (size_t i = 0; i < sizeof table; i++) table[i] = (uint8_t)(i * i / 5000);
   for (uint8_t window_bits = 4; window_bits <= 15; window_bits++)
-    for (uint8_t length_bits = 1; length_bits <= 8; length_bits++)
-      measure((probe_Settings){.window_bits = window_bits, .length_bits = length_bits});
+    for (uint8_t length_bits = 1; length_bits <= 8; length_bits++) {
+      probe_Settings settings = {.window_bits = window_bits, .length_bits = length_bits};
+      size_t memory = 40 + ((size_t)1 << window_bits);
+      measure(settings, sizeof table, memory);
+
+      // There are 32 times as many of these, so they get a quarter of the table.
+      for (uint8_t passes = 1; passes <= 2; passes++)
+        for (uint8_t stride = 1; stride <= 16; stride++) {
+          settings.differences = (probe_DifferencesOrNone){true, {.stride = stride, .passes = passes}};
+          measure(settings, sizeof table / 4, memory + stride * passes);
+        }
+    }
 }
