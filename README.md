@@ -1,5 +1,5 @@
 # tinywindow
-A sliding-window codec for small devices. It encodes repeats as short back-references into a tiny circular window. The decoder takes 296 bytes at the default settings, or as few as 56, and can pause at any input or output byte. A tuner finds the best settings for your data and your memory.
+A sliding-window codec for small devices. It encodes repeats as short back-references into a tiny circular window. The decoder takes 296 bytes at the default settings, or as few as 56, and can pause at any input or output byte. Tables of numbers can be packed as differences. A tuner finds the best settings for your data and your memory.
 
 Add it to a project with `stet add DIR local/tinywindow`, where DIR is this folder.
 
@@ -31,14 +31,51 @@ fn main() {
 ```
 demo/main.stet is a longer example. Build it with `stet build demo/main.stet -o tmp/demo`.
 
+## A table of numbers
+Neighbors in a table seldom repeat, but their differences often do. The tuner tries those too, and the decoder gives back the table itself.
+
+```stet
+import local/tinywindow { Decoder }
+
+fn main() {
+  // A gamma curve: 4,096 entries of 16 bits.
+  var curve = List<u8>()
+  for i in 0..4096 {
+    level = (F64(i) / 4095.0).pow(2.2) * 65_535.0
+    curve.put_le16(u16(level.round().to_int_clamped(0, 65_535)))
+  }
+
+  // This picks a stride of 2 and two passes, and packs 8,192 bytes into 1,106.
+  tuning = tinywindow.tune(curve, memory_limit: 300)
+  stream = tinywindow.encode(curve, tuning.settings)
+
+  // Without differences, they would take 7,714.
+  without = tinywindow.tune(curve, memory_limit: 300, candidates: tinywindow.ordinary_settings)
+  Console.print("{stream.size} bytes, and not {without.encoded_size}")
+
+  // On the device, decode as before. Here it's one entry at a time.
+  var decoder = Decoder(tuning.settings), entry = [u8(0); 2], offset = 0, last = u16(0)
+  loop {
+    progress = decoder.decode(stream[offset..], edit entry)
+    offset += progress.consumed
+    if progress.status == :needs_input { fail tinywindow.DecodeError.truncated }
+    if progress.produced == 2 { last = entry.load_le16(0) }
+    if progress.status == :finished { break }
+  }
+
+  Console.print("The last entry is {last}")
+}
+```
+
+## Calls
 | Call | What it does |
 |-|-|
-| `tune(sample, memory_limit)` | Tries all the settings whose decoder fits, or those in a list that you also pass. Returns the best `settings`, their exact `memory` and the sample's `encoded_size`. Fails if none fit. |
-| `encode(data, settings)` | Returns the shortest stream that the settings allow. Data with no repeats grows by at most an eighth, plus 3 bytes. |
-| `Decoder(settings)` | Makes a decoder, and allocates its window. |
+| `tune(sample, memory_limit)` | Tries all the settings whose decoder fits, or those in a list that you also pass. `all_settings` has all 3,168, and `ordinary_settings` just the 96 without differences, which take a thirtieth of the time. Returns the best `settings`, their exact `memory` and the sample's `encoded_size`. Fails if none fit. |
+| `encode(data, settings)` | Returns the shortest stream that the settings allow. Data with no repeats grows by at most an eighth, plus 3 bytes, or 4 with differences. |
+| `Decoder(settings)` | Makes a decoder, and allocates all of its memory. |
 | `decoder.decode(input, edit output)` | Decodes what it can, and returns a `status` and the bytes `consumed` and `produced`. On damage it fails with `Damaged`, which has the same counts. **It may overwrite all of `output`,** and not just what it produced. |
 | `decoder.reset()` | Starts a new stream in the same memory. |
-| `settings_of(stream)` | Reads the settings from a stream's first byte. Check their `decoder_memory()` before you make a decoder for a stream from outside. |
+| `settings_of(stream)` | Reads the settings from a stream's header, which is one byte, or two with differences. Check their `decoder_memory()` before you make a decoder for a stream from outside. |
 | `decode(stream)` | Decodes a whole stream into a list. For a stream from outside, pass `max_bytes`. |
 
 src/format.stet describes the stream. It has no checksum, so a flipped bit can give wrong bytes without a failure.
@@ -46,11 +83,13 @@ src/format.stet describes the stream. It has no checksum, so a flipped bit can g
 ## Settings and memory
 `Settings { window_bits: 8, length_bits: 4 }` is the default. `window_bits` is from 4 to 15, and `length_bits`, which sets the longest repeat, is from 1 to 8.
 
-In a native build, a decoder takes 40 bytes and its window of 2^`window_bits`. That leaves out your buffers, the allocator's bookkeeping for one block, and the stack, of which a call from C took about 600 bytes on x86-64. The whole-stream `decode` takes about 17 KB of stack.
+There are no differences unless you ask for them, as in `Settings { differences: Differences { stride: 2, passes: 1 } }`. `stride` is the size of one entry, from 1 to 16 bytes, and `passes` is 1 or 2. A pass replaces each byte with itself minus the byte one stride earlier, modulo 256. The data needn't be whole entries.
+
+In a native build, a decoder takes 40 + 2^`window_bits` + `stride` × `passes` bytes, and without differences just the first two. That leaves out your buffers, the allocator's bookkeeping for one block, and the stack, of which a call from C took about 600 bytes on x86-64. The whole-stream `decode` takes about 17 KB of stack.
 
 Stet builds native code only for 64-bit processors so far, and the window needs a heap.
 
-The encoder and the tuner are for the build machine, and take about 20 times the data's size in memory.
+The encoder and the tuner are for the build machine, and take about 20 times the data's size in memory. Tuning with differences takes about 30 times.
 
 ## Speed
 bench/main.stet times the codec on its standard input. These are for 4 MB of source code, on one x86-64 core.
@@ -60,37 +99,39 @@ bench/main.stet times the codec on its standard input. These are for 4 MB of sou
 | Decoding at the default settings, in pieces of 1 byte | 65 |
 | The same, in pieces of 64 bytes | 210 |
 | The same, in pieces of 4 KB | 720 |
+| The same, with a stride of 2 and two passes | 220 |
 | Encoding | 15 |
-| Tuning for 512 bytes, which tries 40 settings | 3.6 |
+| Tuning for 512 bytes among the ordinary settings, which tries 40 | 3.6 |
+| The same among all the settings, which tries 1,320 | 0.1 |
 
 ## What's proved
-src/meaning.stet says which bytes a stream stands for, as a plain reader that calls none of the codec. The decoder and the encoder are each proved against it, for every input and all 96 settings. The claims on one call are in tinywindow.stet and on `Decoder` in src/decoder.stet, and those on several are in proved.stet. The lemmas in src/proofs/ needn't be read.
+src/meaning.stet says which bytes a stream stands for, as a plain reader that calls none of the codec. The decoder and the encoder are each proved against it, for every input and all 3,168 settings. The claims on one call are in tinywindow.stet and on `Decoder` in src/decoder.stet, and those on several are in proved.stet. The lemmas in src/proofs/ needn't be read.
 
 **Decoding**
-- A decoder produces exactly the bytes that its stream stands for, on its fast path and its careful one.
+- A decoder produces exactly the bytes that its stream stands for, on its fast path and its careful one. With differences, those are the data's own bytes, and never differences, wherever it pauses and even if the stream is cut short.
 - Those bytes, the way that the stream ends and the input that's consumed are the same however input and output are divided, and after a `reset` too. That holds for damaged streams as well.
 - A stream that's cut short gives some of its own bytes and then asks for more input. It never finishes, and `decode` calls it `truncated` if the whole would have been accepted.
 - A decoder asks for more input only when it has consumed all that it was given, and for more room only when the output is full and there's another byte. It consumes nothing after a stream's end, and once it has finished or failed, the next call says so again.
-- `settings_of` returns the settings whose header starts the stream, and none if there aren't any.
+- `settings_of` returns the settings whose whole header starts the stream, and none if there aren't any.
 - `decode` accepts exactly the whole, undamaged streams within `max_bytes`, and what its failures say is true.
 - `Decoder.decode` never allocates or frees, and `reset` never allocates. The compiler checks that for this package's native code, and not for a JavaScript build. To have it checked in your program, put `claim never allocates` on the function that calls them.
 
 **Encoding**
 - Decoding returns the bytes that were encoded, whole or in any pieces. With no `max_bytes`, no size is too large.
-- No stream with the same settings that decodes to the data is shorter than the one `encode` writes. It grows by at most an eighth, plus 3 bytes.
+- No stream with the same settings that decodes to the data is shorter than the one `encode` writes. It grows by at most an eighth, plus 3 bytes, or 4 with differences.
 
 **Tuning**
 - `tune` fails only if no candidate fits, and then gives the least memory that would do, or says that there were none.
 - Otherwise it picks one that fits, and reports the size of the stream that `encode` writes with it. None that fits gives a smaller stream. A tie goes to less memory, and then to the earlier candidate.
-- Without a list of candidates, that's so of all 96 settings.
+- Without a list of candidates, that's so of all 3,168 settings. So allowing differences never gives a larger stream than `ordinary_settings` does, and that list has exactly the settings without them.
 
 No input makes any of these calls panic or loop forever. Some indexes, shifts and sums keep a test at run time, but each is proved to pass. A program that says `must not panic` and `must terminate` can make any of them, and test/importer.sh releases one that does.
 
 The proofs assume that memory doesn't run out, and that Stet's own libraries meet their claims. They say nothing about speed, or about how much memory the encoder takes.
 
-A program that imports the package proves the decoder's claims again, which adds about half a minute to its first `stet prove`. test/importer.sh checks that this works, and slow/importer.sh that the example above and `stet prove deps` do.
+A program that imports the package proves the decoder's claims again, which adds about half a minute to its first `stet prove`. test/importer.sh checks that this works, and slow/importer.sh that the examples above and `stet prove deps` do.
 
 ## What's only tested
-- A built decoder takes exactly the reported memory. The proofs only show that the tuner reports, and fits by, 40 bytes plus the window. test/hosts.sh measures the real thing at every setting, and needs a C compiler.
+- A built decoder takes exactly the reported memory. The proofs only show that the tuner reports, and fits by, the formula above. test/hosts.sh measures the real thing at every setting, and needs a C compiler.
 - `decode` refuses a stream that's over `max_bytes` without first taking the memory for it. test/hosts.sh measures that too.
-- src/meaning.stet is the format that src/format.stet describes. The tests compare the codec with streams that were worked by hand, and with a second plain decoder, at all 96 settings.
+- src/meaning.stet is the format that src/format.stet describes. The tests compare the codec with streams that were worked by hand, and with a second plain decoder, at all 96 pairs of widths and all 32 kinds of differences.

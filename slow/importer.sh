@@ -1,7 +1,7 @@
 #!/bin/sh
 set -e
 
-# Adds the package to a new program, and runs and proves README.md's example there. An importer
+# Adds the package to a new program, and runs and proves README.md's examples there. An importer
 # proves the decoder's claims again, without proofs/found/, so a proof that only just passes here can
 # fail for them. Run this from the package's folder after changing a proof. It takes a few minutes.
 package=$PWD
@@ -11,7 +11,17 @@ cd "$program"
 stet new . tool empty
 stet add "$package" local/tinywindow
 rm -f src/main.tests
-sed -n '/^```stet$/,/^```$/p' "$package/README.md" | grep -v '^```' > src/main.stet
+
+use_example() {
+  awk -v wanted="$1" '/^```/ { inside = /stet/ && ++count == wanted; next } inside' \
+    "$package/README.md" > src/main.stet
+}
+
+use_example 1
 stet run | grep 'became 15000'
+stet prove
+use_example 2
+test "$(stet run)" = "1106 bytes, and not 7714
+The last entry is 65535"
 stet prove
 stet prove deps
