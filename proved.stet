@@ -162,10 +162,6 @@ pub proof fn is_listed(settings: Settings) {
   claim tinywindow.ordinary_settings.has(settings) == (settings.differences is none)
 
   prove listed[place_of(settings)] == settings
-
-  if settings.differences is none {
-    prove tinywindow.ordinary_settings[place_of(settings)] == settings
-  }
 }
 
 // The list is too long for a proof to read, so the build checks its order.
@@ -192,7 +188,6 @@ pub proof fn differences_never_hurt(sample: [u8], memory_limit: Int) {
 
   if tinywindow.tune(sample, memory_limit, tinywindow.ordinary_settings) returns without {
     is_listed(without.settings)
-    tuning_tries_everything(sample, memory_limit, without.settings)
   }
 }
 

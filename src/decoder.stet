@@ -183,6 +183,8 @@ pub fn Decoder.decode(edit self, input: [u8], edit output: [u8]) -> Progress fai
 
   spec (earlier, rest) = (@machine.history.produced, @machine.stream(input[skipped..]))
   prove (old self).all_consumed() + input == @machine.history.first + rest
+
+  // From here on, the stream means whatever the ordinary stream in it does.
   proof meaning.after_first_byte(@machine.history.first, rest, (old self).settings())
   progress = @machine.decode_ordinary(input[skipped..], edit output) catch e {
     @machine.undo(edit output[..e.produced], proof_only(earlier))

@@ -51,8 +51,9 @@ fn add_back(edit piece: [u8], edit recent: [u8], earlier: ProofOnly<List<u8>>) {
   count = min(stride, piece.size)
   proof meaning.start_gives_start_of_sums(earlier, earlier + piece, stride)
   for i in 0..count {
+    // The bytes before i are sums, and the rest are still differences.
     invariant every j in 0..i { piece[j] == whole[earlier.size + j] }
-    invariant every j in i..piece.size { piece[j] == (old piece)[j] }
+      and every j in i..piece.size { piece[j] == (old piece)[j] }
 
     proof meaning.sum_at(earlier + old piece, stride, earlier.size + i)
     piece[i] = piece[i] +% recent[i]

@@ -39,9 +39,7 @@ pub fn encode(data: [u8], settings: Settings) -> List<u8> {
 
   asked = settings.differences else return encode_ordinary(data, settings.widths())
   var stream = encode_ordinary(differences.of(data, asked), settings.widths())
-  spec rest = stream
   stream.insert(0, format.to_first_byte(asked))
-  prove stream[1..] == rest
   proof meaning.data_is_restored(data, asked)
   stream
 }

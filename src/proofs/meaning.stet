@@ -295,6 +295,4 @@ pub proof fn after_first_byte(first: [u8], rest: [u8], settings: Settings) {
   (whole, ordinary) = (data_outcome(first + rest, settings), outcome(rest, widths_of(settings)))
   claim whole.bytes == data_of(ordinary.bytes, settings.differences)
   claim whole.ending == ordinary.ending and whole.size == first.size + ordinary.size
-
-  prove (first + rest)[first.size..] == rest
 }

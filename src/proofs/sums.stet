@@ -8,10 +8,7 @@ pub proof fn start_gives_start_of_sums(start: [u8], bytes: [u8], stride: Int) {
   claim sums(start, stride).is_prefix_of(sums(bytes, stride))
 
   if start.size < bytes.size {
-    unfold sums(bytes, stride)
     start_gives_start_of_sums(start, bytes[..bytes.size - 1], stride)
-  } else {
-    prove start == bytes
   }
 }
 
@@ -20,20 +17,11 @@ pub proof fn sum_at(bytes: [u8], stride: Int, at: Int) {
 
   whole = sums(bytes, stride)
   claim whole[at] == bytes[at] +% byte_or_zero(whole, at - stride)
-
-  unfold sums(bytes[..at + 1], stride)
-  prove bytes[..at + 1][..at] == bytes[..at]
-  start_gives_start_of_sums(bytes[..at], bytes, stride)
-  start_gives_start_of_sums(bytes[..at + 1], bytes, stride)
 }
 
 proof fn pass_undoes_sums(bytes: [u8], stride: Int) {
   require stride >= 1
   claim one_pass(sums(bytes, stride), stride) == bytes
-
-  prove every at in 0..bytes.size { one_pass(sums(bytes, stride), stride)[at] == bytes[at] } by {
-    sum_at(bytes, stride, at)
-  }
 }
 
 proof fn sums_undo_pass_at(data: [u8], stride: Int, at: Int) {
@@ -57,27 +45,16 @@ proof fn sums_undo_pass(data: [u8], stride: Int) {
 pub proof fn data_is_restored(data: [u8], differences: Differences?) {
   claim data_of(differences_of(data, differences), differences) == data
 
-  if differences is some(asked) {
-    sums_undo_pass(data, asked.stride)
-    sums_undo_pass(one_pass(data, asked.stride), asked.stride)
-  }
+  if differences is some(asked) { sums_undo_pass(data, asked.stride) }
 }
 
 pub proof fn differences_are_unique(bytes: [u8], differences: Differences?) {
   claim differences_of(data_of(bytes, differences), differences) == bytes
 
-  if differences is some(asked) {
-    pass_undoes_sums(bytes, asked.stride)
-    pass_undoes_sums(sums(bytes, asked.stride), asked.stride)
-  }
+  if differences is some(asked) { pass_undoes_sums(bytes, asked.stride) }
 }
 
 pub proof fn start_gives_start_of_data(start: [u8], bytes: [u8], differences: Differences?) {
   require start.is_prefix_of(bytes)
   claim data_of(start, differences).is_prefix_of(data_of(bytes, differences))
-
-  if differences is some(asked) {
-    start_gives_start_of_sums(start, bytes, asked.stride)
-    start_gives_start_of_sums(sums(start, asked.stride), sums(bytes, asked.stride), asked.stride)
-  }
 }
