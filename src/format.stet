@@ -62,10 +62,18 @@ pub fn Settings.decoder_memory(self) -> Size {
 }
 
 // The shortest match, which is the shortest that takes fewer bits than its bytes would as literals.
-pub fn Settings.min_length(self) -> Size { @widths().min_length() }
+pub fn Settings.min_length(self) -> Size {
+  claim (result - 1) * literal_bits <= match_bits(@widths()) < result * literal_bits
+
+  @widths().min_length()
+}
 
 // The longest match. A longer repeat takes several.
-pub fn Settings.max_length(self) -> Size { @widths().max_length() }
+pub fn Settings.max_length(self) -> Size {
+  claim @min_length() <= result <= longest_match
+
+  @widths().max_length()
+}
 
 // The part of the settings that shapes the tokens.
 pub data Widths { window_bits: WindowBits, length_bits: LengthBits }
