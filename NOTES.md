@@ -1,7 +1,7 @@
 # Notes
 
 ## Open questions
-None.
+1. **Is it right to refuse a reset whose settings need more memory than the decoder has?** The ticket sets no limit on the new settings, but a decoder could only take larger ones by allocating, against rule 3, or by holding spare memory from the start, against rules 6 and 8. So that reset fails, and changes nothing. A decoder that's made with the settings whose `decoder_memory()` is largest serves all of the tables. For the ticket's three, that's 300 bytes in place of 528.
 
 ## Rules that must always hold
 1. I get back exactly the bytes that I encoded.
@@ -12,6 +12,8 @@ None.
 6. The memory that the tuner reports is exactly what the decoder takes.
 7. Every byte that the decoder hands me is my data's own byte and never a difference, wherever it pauses, and also when the stream then turns out to be cut short.
 8. Settings without differences give the same stream in the same memory as they did before there were differences, and every stream written so far still decodes.
+9. A stream decodes to the same bytes whichever settings the decoder had before.
+10. Nothing of an earlier stream ever shows in a later one.
 
 ## Other rules
 - The memory limit covers what the decoder keeps between calls, and not the stack or my buffers.
@@ -23,9 +25,12 @@ None.
 - Without a list, the tuner's candidates are the 96 settings without differences, then those with one pass by rising stride, and then those with two. Each group of 96 is ordered by length size, and then by window size.
 - When settings give equally small results, the tuner picks the one with less memory, and then the earlier candidate.
 - When no settings fit, the tuner's failure gives the least memory that would do.
-- A decoder refuses a stream that was encoded with other settings, even if its window is large enough. That's a wrong header, at the first byte that differs, which counts as consumed.
+- A decoder refuses a stream that was encoded with other settings than it has now, even if it was made with those, or its window is large enough. That's a wrong header, at the first byte that differs, which counts as consumed.
 - A decoder may pause between the two bytes of a header.
 - To the whole-stream `decode`, a valid first byte of a two-byte header, alone, is cut short, and a second byte that's no ordinary header is a wrong header at byte 1.
 - A decoder leaves any bytes after the stream's end unconsumed, so streams can be stored back to back. The whole-stream `decode` refuses them.
 - An output of exactly the data's size is enough to reach `:finished`.
-- Once a stream has finished or failed, further calls say so again and consume nothing, until `reset`.
+- Once a stream has finished or failed, further calls say so again and consume nothing, until a reset.
+- A reset may give new settings, at any time and as often as I like. The decoder then behaves as a new one with those settings would. A reset without settings keeps those that it has now, and nothing else changes them.
+- A decoder keeps all of the memory that it was made with, whatever its settings are later. New settings fit if their `decoder_memory()` is no more than that, even with a larger window or more differences.
+- A reset that's refused gives the memory that was needed and the memory that there is, and leaves the settings and the old stream as they were.
