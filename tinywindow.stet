@@ -25,6 +25,7 @@ pub type Progress = decoder.Progress
 pub type Status = decoder.Status
 pub type Damaged = decoder.Damaged
 pub type Damage = format.Damage
+pub type TooLittleMemory = decoder.TooLittleMemory
 
 // These are only for claims.
 pub type Outcome = meaning.Outcome

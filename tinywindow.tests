@@ -30,6 +30,8 @@ test "a limit allows exactly that many bytes" {
 test "a failure reads as a sentence" {
   expect "{DecodeError.damaged(:bad_padding, 1)}"
     == "the bits after the end marker aren't zero (found at byte 1)"
+  expect "{TooLittleMemory { needed: 552, available: 296 }}"
+    == "the settings need 552 bytes of memory, but the decoder was made with 296"
 }
 
 test "the tuner tries every setting, unless it's given a list" {
@@ -58,8 +60,12 @@ test "a failure in a two-byte header says which byte" {
   expect decode(hex("13 48 01")) fails :damaged(:wrong_header, 0)
 }
 
+fn rising_numbers() -> List<u8> {
+  List.filled_by(4096 * 4, at => u32(32_768 + 24 * (at / 4)).le_bytes()[at % 4])
+}
+
 test "the tuner finds a table's differences, unless it's asked for the ordinary settings" {
-  numbers = List.filled_by(4096 * 4, at => u32(32_768 + 24 * (at / 4)).le_bytes()[at % 4])
+  numbers = rising_numbers()
   settings = Settings { window_bits: 7, length_bits: 8, differences: Differences { stride: 4 } }
   expect tune(numbers, 300) == Tuning { settings, memory: 172, encoded_size: 148 }
   expect tune(numbers, 300, ordinary_settings) == Tuning {
@@ -78,4 +84,42 @@ test "it leaves differences out where they don't help" {
   }
 
   expect tune(words, 55) fails :nothing_fits(56)
+}
+
+fn gamma_table() -> List<u8> {
+  var curve = List<u8>()
+  for i in 0..4096 {
+    level = (F64(i) / 4095.0).pow(2.2) * 65_535.0
+    curve.put_le16(u16(level.round().to_int_clamped(0, 65_535)))
+  }
+
+  curve
+}
+
+test "one decoder unpacks three tables that are stored back to back" {
+  tables = [gamma_table(), rising_numbers(), copy "red green blue ".repeat(1000).bytes]
+  settings = [
+    Settings { window_bits: 8, length_bits: 5, differences: Differences { stride: 2, passes: 2 } },
+    Settings { window_bits: 7, length_bits: 8, differences: Differences { stride: 4 } },
+    Settings { window_bits: 4, length_bits: 8 },
+  ]
+  stored = List.filled_by(3, i => encode(tables[i], settings[i])).flatten()
+
+  var decoder = Decoder(settings[0]), output = [u8(0); 7], offset = 0
+  for i, end in [1106, 1254, 1369] {
+    if i > 0 {
+      decoder.reset_to(settings_of(stored[offset..]) else panic("a header is next"))
+    }
+
+    var unpacked = List<u8>()
+    loop {
+      progress = decoder.decode(stored[offset..], edit output)
+      offset += progress.consumed
+      unpacked.extend(output[..progress.produced])
+      if progress.status == :finished { break }
+      expect progress.status == :needs_output
+    }
+
+    expect unpacked == tables[i] and offset == end
+  }
 }

@@ -40,6 +40,15 @@ pub Damaged is Shown {
   fn text(self) -> Text { "{@damage}" }
 }
 
+// Why a decoder can't take new settings. Both sizes are counted as in Settings.decoder_memory.
+pub data TooLittleMemory { needed: Size, available: Size }
+
+pub TooLittleMemory is Shown {
+  fn text(self) -> Text {
+    "the settings need {@needed} bytes of memory, but the decoder was made with {@available}"
+  }
+}
+
 pub type Decoder { machine: Machine }
   claim @machine.is_between_calls() and @machine.can_undo()
 
@@ -60,10 +69,13 @@ pub spec fn Decoder.settings(self) -> Settings {
   Settings { window_bits, length_bits, differences: @machine.differences() }
 }
 
+// The decoder_memory() of the settings that it was made with.
+pub spec fn Decoder.memory(self) -> Int { format.decoder_state_size + @machine.memory.size }
+
 // Everything that's kept between calls. The fields are in order of size, so that there's no padding
 // between them, and Settings.decoder_memory has to change if their total does.
 type Machine {
-  memory: List<u8>,      // The window, and then the recent sums that undo any differences.
+  memory: List<u8>,      // The window, the recent sums that undo any differences, and any spare.
   pending: u32 = 0,      // Input that's been consumed but not yet decoded, lowest bit first.
   window_next: u16 = 0,  // Where the window's next byte goes.
   match_distance: Distance = 1,
@@ -74,7 +86,7 @@ type Machine {
   first_byte: u8,  // The byte that stands for the differences, or 0 if there are none.
   history: ProofOnly<History> = proof_only(History {}),  // This takes one byte.
 }
-  where memory.size == widths.window_size() + (format.from_first_byte(first_byte)?.memory() else 0)
+  where memory.size >= widths.window_size() + (format.from_first_byte(first_byte)?.memory() else 0)
     and window_next < widths.window_size()
     and match_distance <= widths.window_size()
 
@@ -89,6 +101,8 @@ type Stage =
   | header      // The ordinary header is next.
   | filling     // Tokens are next, and the window isn't full yet.
   | wrapped     // The window has been filled, and window_next has started over.
+
+fn first_byte_of(settings: Settings) -> u8 { settings.differences.map(format.to_first_byte) else 0 }
 
 fn first_stage(first_byte: u8) -> Stage {
   if first_byte == 0 { :header } else { :first_byte }
@@ -109,31 +123,57 @@ fn Cursor.is_within(self, input: [u8], output: [u8]) -> Bool {
 }
 
 // Makes a decoder for streams that were encoded with these settings. This is the only call that
-// allocates, and it takes one block.
+// allocates, and it takes one block. To serve several settings in turn, make it with those whose
+// decoder_memory() is largest.
 pub fn Decoder.new(settings: Settings = Settings {}) -> Decoder {
   claim result.settings() == settings
     and result.all_consumed() == []
     and result.all_produced() == []
+  claim result.memory() == settings.decoder_memory()
 
-  memory = List.filled(settings.window_size() + (settings.differences?.memory() else 0), u8(0))
-  first_byte = settings.differences.map(format.to_first_byte) else 0
+  memory = List.filled(settings.block_size(), u8(0))
+  first_byte = first_byte_of(settings)
   stage = first_stage(first_byte)
   Decoder { machine: Machine { memory, stage, widths: settings.widths(), first_byte } }
 }
 
-// Gets ready for a new stream with the same settings.
+// Gets ready for a new stream with the settings that it has now.
 pub fn Decoder.reset(edit self) {
   claim never allocates
   claim @settings() == (old self).settings() and @all_consumed() == [] and @all_produced() == []
+  claim @memory() == (old self).memory()
 
   @machine.reset()
+}
+
+// Gets ready for a new stream with these settings, as a new decoder would be. It never allocates,
+// so it fails, and changes nothing, if they need more memory than it was made with.
+pub fn Decoder.reset_to(edit self, settings: Settings) fails TooLittleMemory {
+  claim never allocates
+  claim never frees
+  claim never panics
+  claim terminates
+  claim @memory() == (old self).memory()
+  claim succeeds == (settings.decoder_memory() <= @memory())
+  claim if succeeds {
+    @settings() == settings and @all_consumed() == [] and @all_produced() == []
+  }
+
+  claim if fails e {
+    identical(self, old self) and e.needed == settings.decoder_memory() and e.available == @memory()
+  }
+
+  needed = settings.decoder_memory()
+  available = format.decoder_state_size + @machine.memory.size
+  if needed > available { fail TooLittleMemory { needed, available } }
+  @machine.reset_to(settings)
 }
 
 // Decodes until the input runs out, the output is full or the stream ends. Either may have any
 // size, even 0. Start the next call's input with whatever this one didn't consume.
 //
 // All of `output` may be used as scratch space, so only output[..produced] means anything
-// afterward. Once a stream has finished or failed, later calls say so again, until `reset`.
+// afterward. Once a stream has finished or failed, later calls say so again, until a reset.
 pub fn Decoder.decode(edit self, input: [u8], edit output: [u8]) -> Progress fails Damaged {
   // What the stream means as far as this input goes, however earlier calls divided it.
   spec whole = meaning.data_outcome((old self).all_consumed() + input, (old self).settings())
@@ -143,6 +183,7 @@ pub fn Decoder.decode(edit self, input: [u8], edit output: [u8]) -> Progress fai
   claim never panics
   claim terminates
   claim @settings() == (old self).settings()
+  claim @memory() == (old self).memory()
 
   // It only asks for more input or room once it has used all that it was given.
   claim if succeeds {
@@ -341,8 +382,17 @@ inline fn Machine.end_call(edit self, input: [u8], output: [u8], at: Cursor) {
 fn Machine.reset(edit self) {
   (@pending, @pending_bits, @stage) = (0, 0, first_stage(@first_byte))
   (@window_next, @match_left) = (0, 0)
-  @memory[@window_size()..].fill(0)
+  if @differences() is some(asked) { @memory[@window_size()..][..asked.memory()].fill(0) }
   @history = proof_only(History {})
+}
+
+fn Machine.reset_to(edit self, settings: Settings) {
+  require settings.block_size() <= @memory.size
+
+  // The old places in the window may be outside the new one.
+  (@window_next, @match_distance) = (0, 1)
+  (@widths, @first_byte) = (settings.widths(), first_byte_of(settings))
+  @reset()
 }
 
 // A token's bits are dropped only once it has been carried out. So after a pause, the end or any

@@ -230,3 +230,127 @@ test "a reset at any point leaves no sums behind" (seed: u16, settings: Settings
   decoder.reset()
   expect decode_in_pieces(edit decoder, stream, 7, 7) == plain.decode(stream, settings)
 }
+
+const tiny = Settings { window_bits: 4 }
+const pairs = hex("01 02").repeat(5)
+const pairs_stream = hex("44 02 08 BC 08")
+
+fn check_decodes(edit decoder: Decoder, stream: [u8], data: [u8], piece_size: Int) {
+  expect decode_in_pieces(edit decoder, stream, piece_size, piece_size)
+    == Outcome { bytes: data, ending: :finished, consumed: stream.size }
+}
+
+test "one decoder takes other settings, and goes back to its own" {
+  piece_size = each(1, 5000)
+  var decoder = Decoder(by_twos)
+  check_decodes(edit decoder, ramp_stream, ramp, piece_size)
+  decoder.reset_to(tiny)
+  check_decodes(edit decoder, pairs_stream, pairs, piece_size)
+  decoder.reset_to(by_twos)
+  check_decodes(edit decoder, ramp_stream, ramp, piece_size)
+}
+
+test "new settings drop the rest of a repeat, half a header or a failure" {
+  var decoder = Decoder(by_twos), output = [u8(0); 5]
+  match each(0..3) {
+    0 => {
+      expect decoder.decode(ramp_stream, edit output).status == :needs_output
+      expect output == hex("10 00 13 00 16")
+    }
+    1 => {
+      expect decoder.decode(hex("11"), edit output).status == :needs_input
+    }
+    else => {
+      expect decoder.decode(hex("48 01"), edit output) fails Damaged { .. }
+    }
+  }
+
+  decoder.reset_to(tiny)
+  check_decodes(edit decoder, pairs_stream, pairs, each(1, 5000))
+}
+
+test "the settings that it was made with become a wrong header, and a plain reset keeps the new" {
+  refused = Outcome { bytes: [], ending: :wrong_header, consumed: 1 }
+  var decoder = Decoder(by_twos)
+  decoder.reset_to(tiny)
+  expect decode_in_pieces(edit decoder, ramp_stream, 50, 50) == refused
+  decoder.reset()
+  check_decodes(edit decoder, pairs_stream, pairs, 50)
+  decoder.reset()
+  expect decode_in_pieces(edit decoder, ramp_stream, 50, 50) == refused
+}
+
+test "a repeat can't reach what was decoded with the old settings" {
+  var decoder = Decoder(by_twos)
+  check_decodes(edit decoder, ramp_stream, ramp, 50)
+  decoder.reset_to(tiny)
+  expect decode_in_pieces(edit decoder, hex("44 03 02"), 50, 50)
+    == Outcome { bytes: [], ending: :bad_distance, consumed: 3 }
+}
+
+test "the old window isn't taken for the new sums" {
+  erased = List.filled(1000, u8(0xff))
+  var decoder = Decoder()
+  check_decodes(edit decoder, encoder.encode(erased, Settings {}), erased, 50)
+  decoder.reset_to(Settings { ..tiny, differences: Differences { stride: 16, passes: 2 } })
+  check_decodes(edit decoder, hex("F2 44 0A 18 38 08"), hex("05 06 07"), 50)
+}
+
+test "settings fit by their whole memory, and not a byte more" {
+  // These take 88 bytes, of which the window is only 16.
+  var decoder = Decoder(Settings { ..tiny, differences: Differences { stride: 16, passes: 2 } })
+  exact = Settings { window_bits: 5, differences: Differences { stride: 16 } }
+  decoder.reset_to(tiny)
+  decoder.reset_to(exact)
+  data = samples.repetitive(1, 500)
+  check_decodes(edit decoder, encoder.encode(data, exact), data, 7)
+
+  decoder = Decoder(Settings {})
+  expect decoder.reset_to(Settings {
+    differences: Differences { stride: 1 },
+  }) fails TooLittleMemory { needed: 297, available: 296 }
+}
+
+test "a reset that's refused leaves the stream where it was" {
+  var decoder = Decoder(by_twos), output = [u8(0); 9]
+  first = decoder.decode(ramp_stream, edit output[..5])
+  expect decoder.reset_to(Settings { window_bits: 9 }) fails TooLittleMemory {
+    needed: 552,
+    available: 298,
+  }
+
+  expect decoder.decode(ramp_stream[first.consumed..], edit output[5..]).status == :finished
+  expect output == ramp
+}
+
+// A stream that's decoded for some calls, and then dropped. It may have a flipped bit.
+data Turn { settings: Settings, seed: u16, is_damaged: Bool, calls: u8 }
+
+// Returns how a call ended, and all of its output, since even the scratch space mustn't differ.
+fn one_call(edit decoder: Decoder, input: [u8], room: Size) -> (Progress, Damage?, List<u8>) {
+  var output = List.filled(room, u8(0xaa))
+  progress = decoder.decode(input, edit output) catch e {
+    stopped = Progress { status: :finished, consumed: e.consumed, produced: e.produced }
+    return (stopped, e.damage, output)
+  }
+
+  (progress, none, output)
+}
+
+test "after any earlier streams, each call goes as a new decoder's does" (turns: List<Turn>) {
+  var used =
+    Decoder(Settings { window_bits: 15, differences: Differences { stride: 16, passes: 2 } })
+  for turn in turns {
+    var stream = encoder.encode(samples.repetitive(turn.seed, 400), turn.settings)
+    var fresh = Decoder(turn.settings), rng = random.new(turn.seed), consumed = 0
+    if turn.is_damaged { stream[rng.below(stream.size)] ^= u8(1) << rng.below(8) }
+    used.reset_to(turn.settings)
+    for _ in 0..turn.calls {
+      most = piece_sizes[rng.below(4)]
+      (input, room) = (stream[consumed..].first_items(rng.below(most + 1)), rng.below(most + 1))
+      expected = one_call(edit fresh, input, room)
+      expect one_call(edit used, input, room) == expected
+      consumed += expected.0.consumed
+    }
+  }
+}

@@ -19,14 +19,15 @@ fn subtract(bytes: [u8], stride: Stride) -> List<u8> {
 }
 
 // Turns the next piece of the differences into data. `recent` starts as zeros, and carries the last
-// `stride` sums of each pass from one piece to the next. `earlier` is the pieces before this one.
+// `stride` sums of each pass from one piece to the next. Any bytes after those aren't used.
+// `earlier` is the pieces before this one.
 pub fn undo(
   edit piece: [u8],
   edit recent: [u8],
   differences: Differences,
   earlier: ProofOnly<List<u8>>,
 ) {
-  require recent.size == differences.memory()
+  require recent.size >= differences.memory()
   proved require has_recent_sums(recent, earlier, differences)
   claim has_recent_sums(recent, earlier + old piece, differences)
   claim meaning.data_of(earlier + old piece, differences)
@@ -35,7 +36,7 @@ pub fn undo(
   stride = differences.stride
   add_back(edit piece, edit recent[..stride], earlier)
   if differences.passes == 2 {
-    add_back(edit piece, edit recent[stride..], proof_only(sums(earlier, stride)))
+    add_back(edit piece, edit recent[stride..2 * stride], proof_only(sums(earlier, stride)))
   }
 }
 
@@ -75,9 +76,9 @@ fn add_back(edit piece: [u8], edit recent: [u8], earlier: ProofOnly<List<u8>>) {
 pub spec fn has_recent_sums(recent: [u8], earlier: [u8], differences: Differences) -> Bool {
   stride = Int(differences.stride)
   once = sums(earlier, stride)
-  recent.size == stride * differences.passes
+  recent.size >= stride * differences.passes
     and is_end_of(recent[..stride], once)
-    and (differences.passes == 1 or is_end_of(recent[stride..], sums(once, stride)))
+    and (differences.passes == 1 or is_end_of(recent[stride..2 * stride], sums(once, stride)))
 }
 
 // Whether `recent` is the last of the bytes, with zeros for any that are before the start.

@@ -23,7 +23,7 @@ pub const largest_window = 1 << 15
 pub const longest_match = 257
 
 // The size of a Decoder, apart from its window and its recent sums. test/hosts.sh measures it.
-const decoder_state_size = 40
+internal const decoder_state_size = 40
 
 pub type WindowBits = u8 where 4 <= it <= 15
 pub type LengthBits = u8 where 1 <= it <= 8
@@ -58,8 +58,11 @@ pub fn Settings.decoder_memory(self) -> Size {
       none => 0
     }
 
-  decoder_state_size + @window_size() + (@differences?.memory() else 0)
+  decoder_state_size + @block_size()
 }
+
+// The part of that which is on the heap: the window, and then the recent sums.
+internal fn Settings.block_size(self) -> Size { @window_size() + (@differences?.memory() else 0) }
 
 // The shortest match, which is the shortest that takes fewer bits than its bytes would as literals.
 pub fn Settings.min_length(self) -> Size {

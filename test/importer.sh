@@ -24,7 +24,8 @@ fn main() {
   Console.print("{settings.window_size()} {settings.decoder_memory()}")
   Console.print("{settings.min_length()} {settings.max_length()}")
 
-  var decoder = Decoder.new(settings), output = [u8(0); 64]
+  var decoder = Decoder.new(), output = [u8(0); 64]
+  decoder.reset_to(settings)
   decoder.reset()
   progress = decoder.decode(stream, edit output)
   Console.print("{output[..progress.produced] == data} {tinywindow.decode(stream) == data}")
