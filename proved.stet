@@ -29,6 +29,18 @@ pub fn decode_in_pieces(take decoder: Decoder, stream: [u8], pieces: [Piece]) ->
   claim result.is_outcome(whole)
 
   decoder.reset()
+  decode_from_start(decoder, stream, pieces)
+}
+
+// The same without the reset, for a decoder that's at the start of a stream.
+fn decode_from_start(take decoder: Decoder, stream: [u8], pieces: [Piece]) -> Decoded {
+  spec whole = data_outcome(stream, (old decoder).settings())
+
+  proved require decoder.all_consumed() == [] and decoder.all_produced() == []
+  claim never panics
+  claim terminates
+  claim result.is_outcome(whole)
+
   var bytes = List<u8>(), consumed: Size = 0, done: Size = 0
   loop {
     invariant decoder.all_consumed() == stream[..consumed] and decoder.all_produced() == bytes
@@ -65,6 +77,51 @@ pub proof fn division_makes_no_difference(
   another: [Piece],
 ) {
   claim decode_in_pieces(decoder, stream, one_way) == decode_in_pieces(decoder, stream, another)
+}
+
+// Whatever a decoder had been doing, and with whichever settings, a reset to settings that fit
+// makes it give what a new decoder would. That's so for any stream, even a damaged one.
+pub fn earlier_streams_make_no_difference(
+  take used: Decoder,
+  settings: Settings,
+  stream: [u8],
+  one_way: [Piece],
+  another: [Piece],
+) -> Bool {
+  claim if settings.decoder_memory() <= (old used).memory() { succeeds and result }
+
+  used.reset_to(settings)
+  decode_from_start(used, stream, one_way) == decode_from_start(Decoder(settings), stream, another)
+}
+
+// After that reset, a stream with any other settings is a wrong header, and gives no bytes.
+pub fn other_settings_are_refused(
+  take used: Decoder,
+  settings: Settings,
+  stream: [u8],
+  pieces: [Piece],
+) -> Bool {
+  claim if succeeds and tinywindow.settings_of(stream) is some(other) and other != settings {
+    result
+  }
+
+  used.reset_to(settings)
+  decoded = decode_from_start(used, stream, pieces)
+  decoded.stop == :damaged(:wrong_header) and decoded.bytes.is_empty()
+}
+
+// A decoder that's made with the largest of some settings takes each of them, in any order and
+// however often, wherever the streams between them stop.
+pub fn largest_serves_all(largest: Settings, turns: [Settings], input: [u8], edit output: [u8]) {
+  claim succeeds == turns.all(settings => settings.decoder_memory() <= largest.decoder_memory())
+
+  var decoder = Decoder(largest)
+  for settings in turns {
+    invariant decoder.memory() == largest.decoder_memory()
+
+    decoder.reset_to(settings)
+    _ = decoder.decode(input, edit output) catch _ { continue }
+  }
 }
 
 // If a stream is cut before its end, it gives some of its own bytes, and then asks for more input.
