@@ -15,8 +15,9 @@ fn image() -> List<u8> {
   concat([sparse, counters, rng.bytes(section_size), erased])
 }
 
-fn decode_bytewise(stream: [u8], settings: Settings) -> List<u8> {
-  var decoder = Decoder(settings), data = List<u8>(), byte = [u8(0)], offset = 0
+fn decode_bytewise(edit decoder: Decoder, stream: [u8], settings: Settings) -> List<u8> {
+  decoder.reset_to(settings)
+  var data = List<u8>(), byte = [u8(0)], offset = 0
   loop {
     progress = decoder.decode(stream[offset..].first_items(1), edit byte)
     offset += progress.consumed
@@ -26,26 +27,37 @@ fn decode_bytewise(stream: [u8], settings: Settings) -> List<u8> {
   }
 }
 
-fn check(data: [u8], limit: Int, candidates: [Settings]) {
+fn check(edit decoder: Decoder, data: [u8], limit: Int, candidates: [Settings]) {
   tuning = tinywindow.tune(data, limit, candidates)
   stream = tinywindow.encode(data, tuning.settings)
   if stream.size != tuning.encoded_size { panic("the tuner's size is wrong") }
   if tinywindow.decode(stream) != data { panic("decoding it whole gave other bytes") }
-  if decode_bytewise(stream, tuning.settings) != data {
+  if decode_bytewise(edit decoder, stream, tuning.settings) != data {
     panic("decoding by bytes gave other bytes")
   }
 }
 
 fn main() {
   data = image()
-  for limit in [300, 40_000] { check(data, limit, tinywindow.ordinary_settings) }
+
+  // One decoder takes all of the streams in turn.
+  var decoder =
+    Decoder(Settings { window_bits: 15, differences: Differences { stride: 16, passes: 2 } })
+  for limit in [300, 40_000] {
+    check(edit decoder, data, limit, tinywindow.ordinary_settings)
+  }
 
   // All of the settings would take minutes on the whole image, so it gets two kinds of differences,
   // and they all get the place where its counters start.
   kinds = [Differences { stride: 4 }, Differences { stride: 16, passes: 2 }]
   for differences in kinds {
-    check(data, 40_000, [Settings { window_bits: 15, differences }])
+    check(edit decoder, data, 40_000, [Settings { window_bits: 15, differences }])
   }
 
-  check(data[section_size - 50_000..section_size + 200_000], 40_000, tinywindow.all_settings)
+  check(
+    edit decoder,
+    data[section_size - 50_000..section_size + 200_000],
+    40_000,
+    tinywindow.all_settings,
+  )
 }

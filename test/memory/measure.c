@@ -13,6 +13,23 @@ static const probe_Allocator counting = {allocate, allocate_zeros, resize, free}
 
 static uint8_t table[100000];
 
+// These two are reset to every setting in turn. One has room for them all, and one takes 300 bytes.
+static probe_Decoder largest, small;
+
+static void check_decodes(probe_Decoder *decoder, probe_U8List stream, size_t table_size) {
+  size_t consumed = 0, produced = 0;
+  probe_Progress progress;
+  do {
+    uint8_t piece[500];
+    probe_Bytes rest = {stream.data + consumed, stream.size - consumed};
+    progress = probe_decode(decoder, rest, (probe_MutableBytes){piece, sizeof piece});
+    consumed += progress.consumed;
+    for (int i = 0; i < progress.produced; i++, produced++) assert(piece[i] == table[produced]);
+  } while (progress.status == probe_Status_needs_output);
+
+  assert(progress.status == probe_Status_finished && produced == table_size);
+}
+
 static void measure(probe_Settings settings, size_t table_size, size_t memory) {
   probe_U8List stream = probe_encode((probe_Bytes){table, table_size}, &settings);
 
@@ -22,17 +39,11 @@ static void measure(probe_Settings settings, size_t table_size, size_t memory) {
   assert(sizeof decoder + allocated == memory && (size_t)probe_decoder_memory(&settings) == memory);
 
   allocated = 0;
-  size_t consumed = 0, produced = 0;
-  probe_Progress progress;
-  do {
-    uint8_t piece[500];
-    probe_Bytes rest = {stream.data + consumed, stream.size - consumed};
-    progress = probe_decode(&decoder, rest, (probe_MutableBytes){piece, sizeof piece});
-    consumed += progress.consumed;
-    for (int i = 0; i < progress.produced; i++, produced++) assert(piece[i] == table[produced]);
-  } while (progress.status == probe_Status_needs_output);
-
-  assert(progress.status == probe_Status_finished && produced == table_size);
+  check_decodes(&decoder, stream, table_size);
+  assert(probe_reset_to(&largest, &settings));
+  check_decodes(&largest, stream, table_size);
+  assert(probe_reset_to(&small, &settings) == (memory <= 300));
+  if (memory <= 300) check_decodes(&small, stream, table_size);
   assert(allocated == 0);
 
   // A whole stream that's over its limit takes only a decoder and a list that grows to the limit.
@@ -48,6 +59,8 @@ static void measure(probe_Settings settings, size_t table_size, size_t memory) {
 
 int main(void) {
   probe_use_allocator(&counting);
+  probe_new_decoder(&(probe_Settings){15, 8, {true, {.stride = 16, .passes = 2}}}, &largest);
+  probe_new_decoder(&(probe_Settings){8, 5, {true, {.stride = 2, .passes = 2}}}, &small);
   for (size_t i = 0; i < sizeof table; i++) table[i] = (uint8_t)(i * i / 5000);
   for (uint8_t window_bits = 4; window_bits <= 15; window_bits++)
     for (uint8_t length_bits = 1; length_bits <= 8; length_bits++) {
@@ -62,4 +75,7 @@ int main(void) {
           measure(settings, sizeof table / 4, memory + stride * passes);
         }
     }
+
+  probe_drop_Decoder(&largest);
+  probe_drop_Decoder(&small);
 }

@@ -8,6 +8,11 @@ export fn encode(data: [u8], settings: Settings) -> List<u8> { tinywindow.encode
 
 export fn new_decoder(settings: Settings) -> Decoder { Decoder(settings) }
 
+export fn reset_to(edit decoder: Decoder, settings: Settings) -> Bool {
+  decoder.reset_to(settings) catch _ { return false }
+  true
+}
+
 export fn decode(edit decoder: Decoder, input: [u8], edit output: [u8]) -> Progress {
   decoder.decode(input, edit output) catch _ { panic("the stream came from the encoder") }
 }
