@@ -67,6 +67,46 @@ fn main() {
 }
 ```
 
+## Several tables, one decoder
+`reset_to` gives a decoder the next stream's settings. It never allocates, so **make the decoder with the settings that need the most memory.** It refuses any that need more.
+
+```stet
+import local/tinywindow { DecodeError, Decoder }
+
+fn main() {
+  words = "red green blue ".repeat(1000)
+  var numbers = List<u8>()
+  for i in 0..4096 { numbers.put_le32(u32(32_768 + 24 * i)) }
+
+  // On the build machine, tune each table, and store them back to back.
+  first = tinywindow.tune(words, memory_limit: 300)
+  second = tinywindow.tune(numbers, memory_limit: 300)
+  flash = tinywindow.encode(words, first.settings) + tinywindow.encode(numbers, second.settings)
+
+  // They need 56 and 172 bytes, so one decoder of 172 serves both.
+  largest = if first.memory > second.memory { first.settings } else { second.settings }
+
+  // On the device, read each table's settings from its header.
+  var decoder = Decoder(largest), output = [u8(0); 8], offset = 0
+  while offset < flash.size {
+    settings = tinywindow.settings_of(flash[offset..])
+      else fail DecodeError.damaged(:wrong_header, offset)
+    decoder.reset_to(settings)
+
+    var total = 0
+    loop {
+      progress = decoder.decode(flash[offset..], edit output)
+      offset += progress.consumed
+      total += progress.produced  // The new bytes are output[..progress.produced].
+      if progress.status == :needs_input { fail DecodeError.truncated }
+      if progress.status == :finished { break }
+    }
+
+    Console.print("A table of {total} bytes ends at {offset}")
+  }
+}
+```
+
 ## Calls
 | Call | What it does |
 |-|-|
@@ -74,7 +114,8 @@ fn main() {
 | `encode(data, settings)` | Returns the shortest stream that the settings allow. Data with no repeats grows by at most an eighth, plus 3 bytes, or 4 with differences. |
 | `Decoder(settings)` | Makes a decoder, and allocates all of its memory. |
 | `decoder.decode(input, edit output)` | Decodes what it can, and returns a `status` and the bytes `consumed` and `produced`. On damage it fails with `Damaged`, which has the same counts. **It may overwrite all of `output`,** and not just what it produced. |
-| `decoder.reset()` | Starts a new stream in the same memory. |
+| `decoder.reset()` | Starts a new stream in the same memory, with the settings that it has now. |
+| `decoder.reset_to(settings)` | The same with other settings, at any time. If their `decoder_memory()` is more than that of the settings it was made with, it fails with `TooLittleMemory`, which gives both sizes, and changes nothing. |
 | `settings_of(stream)` | Reads the settings from a stream's header, which is one byte, or two with differences. Check their `decoder_memory()` before you make a decoder for a stream from outside. |
 | `decode(stream)` | Decodes a whole stream into a list. For a stream from outside, pass `max_bytes`. |
 
@@ -85,7 +126,7 @@ src/format.stet describes the stream. It has no checksum, so a flipped bit can g
 
 There are no differences unless you ask for them, as in `Settings { differences: Differences { stride: 2, passes: 1 } }`. `stride` is the size of one entry, from 1 to 16 bytes, and `passes` is 1 or 2. A pass replaces each byte with itself minus the byte one stride earlier, modulo 256. The data needn't be whole entries.
 
-In a native build, a decoder takes 40 + 2^`window_bits` + `stride` × `passes` bytes, and without differences just the first two. That leaves out your buffers, the allocator's bookkeeping for one block, and the stack, of which a call from C took about 600 bytes on x86-64. The whole-stream `decode` takes about 17 KB of stack.
+In a native build, a decoder takes 40 + 2^`window_bits` + `stride` × `passes` bytes, and without differences just the first two. It goes by the settings that the decoder was made with, and no reset changes it. That leaves out your buffers, the allocator's bookkeeping for one block, and the stack, of which a call from C took about 600 bytes on x86-64. The whole-stream `decode` takes about 17 KB of stack.
 
 Stet builds native code only for 64-bit processors so far, and the window needs a heap.
 
@@ -114,7 +155,9 @@ src/meaning.stet says which bytes a stream stands for, as a plain reader that ca
 - A decoder asks for more input only when it has consumed all that it was given, and for more room only when the output is full and there's another byte. It consumes nothing after a stream's end, and once it has finished or failed, the next call says so again.
 - `settings_of` returns the settings whose whole header starts the stream, and none if there aren't any.
 - `decode` accepts exactly the whole, undamaged streams within `max_bytes`, and what its failures say is true.
-- `Decoder.decode` never allocates or frees, and `reset` never allocates. The compiler checks that for this package's native code, and not for a JavaScript build. To have it checked in your program, put `claim never allocates` on the function that calls them.
+- `reset_to` succeeds exactly when the new settings need no more memory than the decoder was made with, whatever it has done since. Otherwise it changes nothing, and reports both sizes.
+- After it succeeds, any stream gives the bytes, the ending and the input consumed that a new decoder with those settings would, so no byte that's produced comes from an earlier stream. A stream with other settings is a wrong header. Neither decoding nor `reset` changes the settings.
+- `Decoder.decode` and `reset_to` never allocate or free, and `reset` never allocates. The compiler checks that for this package's native code, and not for a JavaScript build. To have it checked in your program, put `claim never allocates` on the function that calls them.
 
 **Encoding**
 - Decoding returns the bytes that were encoded, whole or in any pieces. With no `max_bytes`, no size is too large.
@@ -133,5 +176,6 @@ A program that imports the package proves the decoder's claims again, which adds
 
 ## What's only tested
 - A built decoder takes exactly the reported memory. The proofs only show that the tuner reports, and fits by, the formula above. test/hosts.sh measures the real thing at every setting, and needs a C compiler.
+- After `reset_to`, each single call gives the same counts as a new decoder's would, and leaves the same bytes in the rest of its output. The proofs cover the bytes that are produced, and the counts for a whole stream.
 - `decode` refuses a stream that's over `max_bytes` without first taking the memory for it. test/hosts.sh measures that too.
 - src/meaning.stet is the format that src/format.stet describes. The tests compare the codec with streams that were worked by hand, and with a second plain decoder, at all 96 pairs of widths and all 32 kinds of differences.

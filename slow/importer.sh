@@ -24,4 +24,8 @@ use_example 2
 test "$(stet run)" = "1106 bytes, and not 7714
 The last entry is 65535"
 stet prove
+use_example 3
+test "$(stet run)" = "A table of 15000 bytes ends at 115
+A table of 16384 bytes ends at 263"
+stet prove
 stet prove deps
