@@ -117,6 +117,7 @@ pub fn largest_serves_all(largest: Settings, turns: [Settings], input: [u8], edi
 
   var decoder = Decoder(largest)
   for settings in turns {
+    // Smaller settings never make it give up any memory.
     invariant decoder.memory() == largest.decoder_memory()
 
     decoder.reset_to(settings)
