@@ -146,36 +146,45 @@ bench/main.stet times the codec on its standard input. These are for 4 MB of sou
 | The same among all the settings, which tries 1,320 | 0.1 |
 
 ## What's proved
-src/meaning.stet says which bytes a stream stands for, as a plain reader that calls none of the codec. The decoder and the encoder are each proved against it, for every input and all 3,168 settings. The claims on one call are in tinywindow.stet and on `Decoder` in src/decoder.stet, and those on several are in proved.stet. The lemmas in src/proofs/ needn't be read.
+These rules are proved for every input and all 3,168 settings. What a stream stands for is defined by a plain reader, src/meaning.stet, which calls none of the codec. The claims are in tinywindow.stet, in proved.stet and on `Decoder` in src/decoder.stet. You needn't read src/proofs/.
+
+**None of them says that damage is noticed.** There's no checksum, so a changed stream is often a valid stream of other bytes. A stream that's cut short can be too, if other bytes follow it, as when tables are stored back to back.
 
 **Decoding**
-- A decoder produces exactly the bytes that its stream stands for, on its fast path and its careful one. With differences, those are the data's own bytes, and never differences, wherever it pauses and even if the stream is cut short.
-- Those bytes, the way that the stream ends and the input that's consumed are the same however input and output are divided, and after a `reset` too. That holds for damaged streams as well.
-- A stream that's cut short gives some of its own bytes and then asks for more input. It never finishes, and `decode` calls it `truncated` if the whole would have been accepted.
-- A decoder asks for more input only when it has consumed all that it was given, and for more room only when the output is full and there's another byte. It consumes nothing after a stream's end, and once it has finished or failed, the next call says so again.
-- `settings_of` returns the settings whose whole header starts the stream, and none if there aren't any.
-- `decode` accepts exactly the whole, undamaged streams within `max_bytes`, and what its failures say is true.
-- `reset_to` succeeds exactly when the new settings need no more memory than the decoder was made with, whatever it has done since. Otherwise it changes nothing, and reports both sizes.
-- After it succeeds, any stream gives the bytes, the ending and the input consumed that a new decoder with those settings would, so no byte that's produced comes from an earlier stream. A stream with other settings is a wrong header. Neither decoding nor `reset` changes the settings.
+- A decoder produces exactly the bytes that its stream stands for. With differences, it gives the data's own bytes and never a difference, wherever it pauses and even if the input ends early.
+- However you divide the input and the output, you get the same bytes, the same ending and the same total consumed. That holds for damaged streams too, and after a `reset`.
+- If the input ends before the stream does, a decoder gives the start of the data and asks for more input. It never finishes. The whole-stream `decode` fails with `truncated`, if it would have accepted the complete stream.
+- A decoder asks for more input only when it has consumed all that it was given, and for more room only when the output is full and there's another byte.
+- It consumes nothing after a stream's end. Once it has finished or failed, the next call says so again.
+- `settings_of` returns the settings in a stream's header, or none if the header is incomplete or invalid.
+- The whole-stream `decode` succeeds exactly when it's given one complete, valid stream with nothing after it, whose data fits in `max_bytes`. Its failures `truncated`, `damaged` and `too_large` are true of the stream, and `trailing_bytes` gives the place where the stream ends.
+
+**Resetting**
+- `reset_to` succeeds exactly when the new settings need no more memory than the decoder was made with. Otherwise it changes nothing, and reports both sizes.
+- After it succeeds, any stream gives the same bytes, ending and total consumed as it would with a new decoder. So no byte that's produced comes from an earlier stream.
+- From then on, a stream with other settings is a wrong header. Neither decoding nor `reset` changes the settings.
+
+**Allocation**
 - `Decoder.decode` and `reset_to` never allocate or free, and `reset` never allocates. The compiler checks that for this package's native code, and not for a JavaScript build. To have it checked in your program, put `claim never allocates` on the function that calls them.
 
 **Encoding**
 - Decoding returns the bytes that were encoded, whole or in any pieces. With no `max_bytes`, no size is too large.
-- No stream with the same settings that decodes to the data is shorter than the one `encode` writes. It grows by at most an eighth, plus 3 bytes, or 4 with differences.
+- `encode` writes the shortest stream that its settings allow. Data grows by at most an eighth, plus 3 bytes, or 4 with differences.
 
 **Tuning**
-- `tune` fails only if no candidate fits, and then gives the least memory that would do, or says that there were none.
-- Otherwise it picks one that fits, and reports the size of the stream that `encode` writes with it. None that fits gives a smaller stream. A tie goes to less memory, and then to the earlier candidate.
-- Without a list of candidates, that's so of all 3,168 settings. So allowing differences never gives a larger stream than `ordinary_settings` does, and that list has exactly the settings without them.
+- `tune` fails only if no candidate fits. It then gives the least memory that would do, or says that the list was empty.
+- Otherwise, of the candidates that fit, it picks the one that encodes your sample smallest, and reports that stream's exact size. A tie goes to less memory, and then to the earlier candidate.
+- If you pass no list, every setting is a candidate. So the result is never larger than with `ordinary_settings`, which has exactly those without differences.
 
 No input makes any of these calls panic or loop forever. Some indexes, shifts and sums keep a test at run time, but each is proved to pass. A program that says `must not panic` and `must terminate` can make any of them, and test/importer.sh releases one that does.
 
 The proofs assume that memory doesn't run out, and that Stet's own libraries meet their claims. They say nothing about speed, or about how much memory the encoder takes.
 
-A program that imports the package proves the decoder's claims again, which adds about half a minute to its first `stet prove`. test/importer.sh checks that this works, and slow/importer.sh that the examples above and `stet prove deps` do.
+A program that imports the package proves the decoder's claims again, which adds about half a minute to its first `stet prove`. test/importer.sh checks that this works. slow/importer.sh also checks the examples above and `stet prove deps`.
 
 ## What's only tested
-- A built decoder takes exactly the reported memory. The proofs only show that the tuner reports, and fits by, the formula above. test/hosts.sh measures the real thing at every setting, and needs a C compiler.
+- A built decoder takes exactly the reported memory. The proofs only show that the tuner and `reset_to` go by the formula above. test/hosts.sh measures the real thing at every setting, and needs a C compiler.
 - After `reset_to`, each single call gives the same counts as a new decoder's would, and leaves the same bytes in the rest of its output. The proofs cover the bytes that are produced, and the counts for a whole stream.
+- `decode` fails with `trailing_bytes` only if there are some. The proofs would also allow that failure for a stream that's over `max_bytes`.
 - `decode` refuses a stream that's over `max_bytes` without first taking the memory for it. test/hosts.sh measures that too.
 - src/meaning.stet is the format that src/format.stet describes. The tests compare the codec with streams that were worked by hand, and with a second plain decoder, at all 96 pairs of widths and all 32 kinds of differences.
