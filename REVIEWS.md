@@ -24,3 +24,30 @@ These are gaps that README.md or NOTES.md names, and that could hurt a user. Byt
 - **One claim says less than README.md did.** It said that what `decode`'s failures say is true. But the claim on `trailing_bytes` doesn't say that there are any. A copy that gave that failure for a whole stream over `max_bytes` still proved all 269 claims. The committed code gives `too_large`, and a test covers it.
 - README.md's "undamaged" and "cut short" promised more than a format with no checksum can, as 1 and 2 show.
 - Two other slips in a copy were caught by `stet prove`: a reset that kept the old sums, and one that allocated.
+
+## 2027-01-07, at 4f06c4d
+**No bug found.** This review looked where the one above didn't. Its four questions still stand.
+
+### What was tried
+The first three used a release of a program that imports the package, called from C.
+- **Every short stream:** all those of up to 3 bytes, and all of 4 bytes for eight first bytes, 151 million in all. The whole-stream `decode`, `settings_of` and a reused decoder taking a byte at a time each agreed with a new model, on four threads at once.
+- **Sizes past 32 bits:** a 4.5 GB stream with differences decoded rightly in one call, with a pause just past 4 GiB, and by the whole-stream `decode`. 560 MB encoded to over 2^32 bits in 57 s and came back whole, and the tuner gave its exact size.
+- **The caller's own candidates:** 20,000 lists that were unsorted, empty or had repeats, with limits that just fit, just didn't, or were the least and greatest Int. Each answer matched encoding with every candidate. A list of 500,000 took under 0.4 s on a small sample.
+- **Other builds:** 400 streams of up to 700 KB, a third of them damaged, in random pieces, with 10 tunings. The plain, `--dev`, `--debug`, `--min`, `--no-avx512`, JavaScript and WASI builds gave the same answers. Builds for arm64 and RISC-V compile, but weren't run.
+- **The ticket's "no slower":** against 7feb548, in pieces of 1, 64 and 4,096 bytes, with and without differences. Decoding takes at most 1.4% more instructions, and the middle of three timings was within 5%.
+- **Stack:** `Decoder.decode` took at most 472 bytes, which is within README.md's 600.
+- **Callers:** a caller can't print, compare or save a decoder, so can't read an earlier stream from it that way. A tuning survives JSON, and a window of 16 bits is refused there. A stream packed 20 times over unpacks again. Each failure's message was read.
+- **Constants:** an 8 KB table can be tuned in a `const`, and 1 MB encoded in one, with the same answers as at run time. Tuning 16 KB for 300 bytes there stops the build with a plain error, at Stet's limit of a billion steps.
+
+### For the owner to decide
+1. **With differences, a decoder in a Stet program can take more than the limit that it was tuned for.** README.md's gamma table is tuned for 300 bytes and reports 300, but a decoder of that size takes about 338. README.md leaves out "the allocator's bookkeeping for one block", which is about 1% without differences. With them, the block is just over a power of two, and Stet's allocator seems to round it up, so a single byte of differences can cost 38. test/hosts.sh counts the bytes that are asked for, so it doesn't see this. Should rule 6 in NOTES.md and the limit allow for it, or is a warning in README.md enough? These are the growth in resident memory for each decoder, with 600,000 or more alive in a plain build on x86-64:
+
+   | `window_bits` | Reported, no differences | Taken | Stride, one pass | Reported | Taken |
+   |-:|-:|-:|-:|-:|-:|
+   | 7 | 168 | 170 | 4 | 172 | 207 |
+   | 8 | 296 | 299 | 1 | 297 | 338 |
+   | 8 | 296 | 299 | 4 | 300 | 338 |
+   | 9 | 552 | 560 | 2 | 554 | 634 |
+   | 10 | 1,064 | 1,081 | 2 | 1,066 | 1,427 |
+
+2. **The whole-stream `decode` has no limit unless it's given one.** A stream with window 4 and length 8, of one literal and 6 million of the longest repeats, has 9.75 MB. It decoded to 1.5 GB in 1.7 s, and took that much memory. README.md says to pass `max_bytes` for a stream from outside, and Stet's own decoders have the same default.
