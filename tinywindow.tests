@@ -96,6 +96,17 @@ fn gamma_table() -> List<u8> {
   curve
 }
 
+fn gamma_settings(window_bits: WindowBits, passes: Passes) -> Settings {
+  Settings { window_bits, length_bits: 5, differences: Differences { stride: 2, passes } }
+}
+
+test "a limit counts a decoder's state and its block, and nothing that an allocator adds" {
+  expect tune(gamma_table(), 1100)
+    == Tuning { settings: gamma_settings(10, passes: 2), memory: 1068, encoded_size: 901 }
+  expect tune(gamma_table(), 300)
+    == Tuning { settings: gamma_settings(8, passes: 2), memory: 300, encoded_size: 1106 }
+}
+
 test "one decoder unpacks three tables that are stored back to back" {
   tables = [gamma_table(), rising_numbers(), copy "red green blue ".repeat(1000).bytes]
   settings = [

@@ -1,0 +1,37 @@
+#!/bin/sh
+set -e
+
+# Measures what decoders really take with Stet's built-in allocator, and fails if that's more than
+# README.md promises. Run it from the package's folder.
+if [ "$(uname -sm)" != "Linux x86_64" ]; then
+  echo "this measures x86-64, and reads Linux's /proc" > "${SKIP_FILE:?this needs Linux on x86-64}"
+  exit 0
+fi
+
+# Unless README.md allows for the allocator, it promises the reported memory itself.
+percent=$(sed -nE 's/.*really takes at most ([0-9]+)% more.*/\1/p' README.md)
+percent=${percent:-0}
+
+mkdir -p tmp
+stet build test/memory/resident.stet -o tmp/resident
+status=0
+
+# Takes window_bits, and then any stride and passes.
+check() {
+  figures=$(tmp/resident "$@")
+  reported=${figures% *} taken=${figures#* }
+  bound=$((reported * (100 + percent) / 100))
+  verdict=ok
+  if [ "$taken" -gt "$bound" ]; then verdict="OVER THE BOUND" status=1; fi
+
+  # A measurement that missed the decoders would meet any bound.
+  if [ "$taken" -lt $((reported * 95 / 100)) ]; then verdict="TOO LOW TO BE TRUE" status=1; fi
+  echo "window $1${2:+, stride $2, passes $3}: reports $reported, takes $taken, bound $bound: $verdict"
+}
+
+# The gamma table's decoders for 1,100 and 300 bytes, and the smallest with differences.
+check 10 2 2
+check 8 2 2
+check 4 1 1
+
+exit $status
