@@ -29,9 +29,15 @@ check() {
   echo "window $1${2:+, stride $2, passes $3}: reports $reported, takes $taken, bound $bound: $verdict"
 }
 
-# The gamma table's decoders for 1,100 and 300 bytes, and the smallest with differences.
+# This is every size of block. Two passes with a smaller stride give a size that one pass does.
+for window_bits in $(seq 4 15); do
+  check "$window_bits"
+  for stride in $(seq 1 16); do check "$window_bits" "$stride" 1; done
+  for stride in $(seq 9 16); do check "$window_bits" "$stride" 2; done
+done
+
+# The gamma table's decoders for 1,100 and 300 bytes.
 check 10 2 2
 check 8 2 2
-check 4 1 1
 
 exit $status

@@ -1,9 +1,10 @@
 #!/bin/sh
 set -e
 
-# Checks, at every setting, that a built decoder takes exactly decoder_memory() bytes, and allocates
-# nothing after setup, even for a reset with other settings, and that max_bytes limits what `decode`
-# allocates. It's measured from C, which can see a type's size and replace the allocator.
+# Checks, at every setting, that a built decoder's state and the one block that it asks for are
+# exactly decoder_memory() bytes, that it allocates nothing after setup, even for a reset with other
+# settings, and that max_bytes limits what `decode` allocates. It's measured from C, which can see a
+# type's size and replace the allocator.
 mkdir -p tmp
 built=tmp/memory
 stet build test/memory/probe.stet --lib c -o $built

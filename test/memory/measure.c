@@ -4,11 +4,11 @@
 #include <assert.h>
 #include <stdlib.h>
 
-static size_t allocated;
+static size_t allocated, blocks;
 
-static void *allocate(size_t size) { allocated += size; return malloc(size); }
-static void *allocate_zeros(size_t size) { allocated += size; return calloc(1, size); }
-static void *resize(void *block, size_t size) { allocated += size; return realloc(block, size); }
+static void *allocate(size_t size) { allocated += size; blocks++; return malloc(size); }
+static void *allocate_zeros(size_t size) { allocated += size; blocks++; return calloc(1, size); }
+static void *resize(void *block, size_t size) { allocated += size; blocks++; return realloc(block, size); }
 static const probe_Allocator counting = {allocate, allocate_zeros, resize, free};
 
 static uint8_t table[100000];
@@ -33,9 +33,10 @@ static void check_decodes(probe_Decoder *decoder, probe_U8List stream, size_t ta
 static void measure(probe_Settings settings, size_t table_size, size_t memory) {
   probe_U8List stream = probe_encode((probe_Bytes){table, table_size}, &settings);
 
-  allocated = 0;
+  allocated = blocks = 0;
   probe_Decoder decoder;
   probe_new_decoder(&settings, &decoder);
+  assert(sizeof decoder == 40 && blocks == 1);
   assert(sizeof decoder + allocated == memory && (size_t)probe_decoder_memory(&settings) == memory);
 
   allocated = 0;
