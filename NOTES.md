@@ -9,19 +9,19 @@
 3. The decoder never allocates after setup.
 4. No stream, however damaged, crashes or hangs the decoder, and one that's cut short never passes as whole.
 5. The tuner picks the smallest result among the tried settings that fit my limit, so allowing differences never makes my result larger.
-6. The memory that the tuner reports is exactly what the decoder takes.
+6. A decoder's state and the one block that it asks for are exactly the reported memory, and what it really takes is within README.md's bound.
 7. Every byte that the decoder hands me is my data's own byte and never a difference, wherever it pauses, and also when the stream then turns out to be cut short.
 8. Settings without differences give the same stream in the same memory as they did before there were differences, and every stream written so far still decodes.
 9. A stream decodes to the same bytes whichever settings the decoder had before.
 10. Nothing of an earlier stream ever shows in a later one.
 
 ## Other rules
-- The memory limit covers what the decoder keeps between calls, and not the stack or my buffers.
+- The memory limit counts what the reported memory does. Whatever an allocator adds to the block is outside both, as are the stack and my buffers. README.md says so wherever I choose a limit, and nowhere promises more.
 - The encoder and the tuner run on the build machine.
 - Stet's 64-bit targets are enough, and setup may use the heap.
 - There's no checksum, since a firmware image is checked as a whole.
 - A call may overwrite all of the output that it's given.
-- Differences may add at most stride × passes + 8 bytes to a decoder's memory.
+- Differences may add at most stride × passes + 8 bytes to a decoder's reported memory.
 - Without a list, the tuner's candidates are the 96 settings without differences, then those with one pass by rising stride, and then those with two. Each group of 96 is ordered by length size, and then by window size.
 - When settings give equally small results, the tuner picks the one with less memory, and then the earlier candidate.
 - When no settings fit, the tuner's failure gives the least memory that would do.

@@ -1,5 +1,5 @@
 # tinywindow
-A sliding-window codec for small devices. It encodes repeats as short back-references into a tiny circular window. The decoder takes 296 bytes at the default settings, or as few as 56, and can pause at any input or output byte. Tables of numbers can be packed as differences. A tuner finds the best settings for your data and your memory.
+A sliding-window codec for small devices. It encodes repeats as short back-references into a tiny circular window. The decoder asks for 296 bytes at the default settings, or as few as 56, and can pause at any input or output byte. Tables of numbers can be packed as differences. A tuner finds the best settings for your data and your memory.
 
 Add it to a project with `stet add DIR local/tinywindow`, where DIR is this folder.
 
@@ -9,7 +9,8 @@ import local/tinywindow { Decoder }
 fn main() {
   data = "red green blue ".repeat(1000)
 
-  // On the build machine, find the best settings for 300 bytes of memory, and encode.
+  // On the build machine, find the best settings that ask for at most 300 bytes, and encode.
+  // An allocator may add to that. For a hard budget, see below.
   tuning = tinywindow.tune(data, memory_limit: 300)
   stream = tinywindow.encode(data, tuning.settings)
 
@@ -26,9 +27,11 @@ fn main() {
     }
   }
 
-  Console.print("{stream.size} bytes became {total}, in {tuning.memory} bytes of memory")
+  Console.print("{stream.size} bytes became {total}, and the decoder asked for {tuning.memory}")
 }
 ```
+**`memory_limit` and `tuning.memory` count exactly the decoder's own state and the one block that it asks for.** Whatever an allocator adds to that block is outside both, and with differences it can be over a third more. If you can't spare that, [tune for a hard budget](#a-hard-budget).
+
 demo/main.stet is a longer example. Build it with `stet build demo/main.stet -o tmp/demo`.
 
 ## A table of numbers
@@ -45,7 +48,8 @@ fn main() {
     curve.put_le16(u16(level.round().to_int_clamped(0, 65_535)))
   }
 
-  // This picks a stride of 2 and two passes, and packs 8,192 bytes into 1,106.
+  // This picks a stride of 2 and two passes, and packs 8,192 bytes into 1,106. The limit leaves out
+  // what an allocator adds, so this decoder reports 300 bytes, but really takes about 340.
   tuning = tinywindow.tune(curve, memory_limit: 300)
   stream = tinywindow.encode(curve, tuning.settings)
 
@@ -78,12 +82,13 @@ fn main() {
   var numbers = List<u8>()
   for i in 0..4096 { numbers.put_le32(u32(32_768 + 24 * i)) }
 
-  // On the build machine, tune each table, and store them back to back.
+  // On the build machine, tune each table, and store them back to back. The limits leave out what
+  // an allocator adds.
   first = tinywindow.tune(words, memory_limit: 300)
   second = tinywindow.tune(numbers, memory_limit: 300)
   flash = tinywindow.encode(words, first.settings) + tinywindow.encode(numbers, second.settings)
 
-  // They need 56 and 172 bytes, so one decoder of 172 serves both.
+  // They report 56 and 172 bytes, so a decoder that's made for the second serves both.
   largest = if first.memory > second.memory { first.settings } else { second.settings }
 
   // On the device, read each table's settings from its header.
@@ -110,7 +115,7 @@ fn main() {
 ## Calls
 | Call | What it does |
 |-|-|
-| `tune(sample, memory_limit)` | Tries all the settings whose decoder fits, or those in a list that you also pass. `all_settings` has all 3,168, and `ordinary_settings` just the 96 without differences, which take a thirtieth of the time. Returns the best `settings`, their exact `memory` and the sample's `encoded_size`. Fails if none fit. |
+| `tune(sample, memory_limit)` | Tries all the settings whose decoder fits, or those in a list that you also pass. **The limit counts the decoder's state and its block, and not [what an allocator adds](#what-an-allocator-adds).** `all_settings` has all 3,168, and `ordinary_settings` just the 96 without differences, which take a thirtieth of the time. Returns the best `settings`, their `memory`, counted in the same way, and the sample's `encoded_size`. Fails if none fit. |
 | `encode(data, settings)` | Returns the shortest stream that the settings allow. Data with no repeats grows by at most an eighth, plus 3 bytes, or 4 with differences. |
 | `Decoder(settings)` | Makes a decoder, and allocates all of its memory. |
 | `decoder.decode(input, edit output)` | Decodes what it can, and returns a `status` and the bytes `consumed` and `produced`. On damage it fails with `Damaged`, which has the same counts. **It may overwrite all of `output`,** and not just what it produced. |
@@ -126,11 +131,52 @@ src/format.stet describes the stream. It has no checksum, so a flipped bit can g
 
 There are no differences unless you ask for them, as in `Settings { differences: Differences { stride: 2, passes: 1 } }`. `stride` is the size of one entry, from 1 to 16 bytes, and `passes` is 1 or 2. A pass replaces each byte with itself minus the byte one stride earlier, modulo 256. The data needn't be whole entries.
 
-In a native build, a decoder takes 40 + 2^`window_bits` + `stride` × `passes` bytes, and without differences just the first two. It goes by the settings that the decoder was made with, and no reset changes it. That leaves out your buffers, the allocator's bookkeeping for one block, and the stack, of which a call from C took about 600 bytes on x86-64. The whole-stream `decode` takes about 17 KB of stack.
+In a native build, a decoder has 40 bytes of state, and asks the heap for one block of 2^`window_bits` + `stride` × `passes` bytes. Without differences, the block is just 2^`window_bits`. The *reported memory* is exactly the state and the block, and it's what `decoder_memory()`, the tuner and `reset_to` go by. The block depends on the settings that the decoder was made with, and no reset changes it.
+
+The reported memory leaves out whatever an allocator adds, your buffers, and the stack, of which a call from C took about 600 bytes on x86-64. The whole-stream `decode` takes about 17 KB of stack.
 
 Stet builds native code only for 64-bit processors so far, and the window needs a heap.
 
 The encoder and the tuner are for the build machine, and take about 20 times the data's size in memory. Tuning with differences takes about 30 times.
+
+### What an allocator adds
+An allocator may round the block up, and keep records of its own. That matters most with differences. Without them the block is a power of two, which allocators tend to fit well. With them it's a few bytes over one, and may be given the next size up.
+
+**With Stet's built-in allocator on x86-64, a decoder really takes at most 40% more than its reported memory,** at every window size, with or without differences.
+
+| `window_bits` | `stride` × `passes` | Block | Reported | Really takes, about |
+|-:|-:|-:|-:|-:|
+| 4 | 1 | 17 | 57 | 73 |
+| 8 | none | 256 | 296 | 300 |
+| 8 | 4 | 260 | 300 | 340 |
+| 10 | none | 1,024 | 1,064 | 1,085 |
+| 10 | 4 | 1,028 | 1,068 | 1,430 |
+
+That's how much a program grows for each decoder, when it has many alive. The heap itself grows by whole pages, of up to 2 MB, so a program with few decoders can grow by more. What you keep them in is extra too, such as a Box or a list's spare room. The bound says nothing about any other allocator, such as the one that a C host gives.
+
+To measure it again, run `test/allocator.sh` in this folder, on Linux. It takes about half a minute, prints the figures for every size of block, and fails if any is over the bound.
+
+### A hard budget
+To stay inside a hard budget with that allocator, divide the budget by 1.4, and tune for that.
+
+```stet
+import local/tinywindow
+
+fn main() {
+  var curve = List<u8>()
+  for i in 0..4096 {
+    level = (F64(i) / 4095.0).pow(2.2) * 65_535.0
+    curve.put_le16(u16(level.round().to_int_clamped(0, 65_535)))
+  }
+
+  // This leaves room for the allocator, so the decoder really takes no more than the budget.
+  budget = 300
+  tuning = tinywindow.tune(curve, memory_limit: budget * 100 / 140)
+
+  // The gamma curve now packs into 1,141 bytes, with a decoder that reports 74 and takes about 90.
+  Console.print("{tuning.encoded_size} bytes, and the decoder asks for {tuning.memory}")
+}
+```
 
 ## Speed
 bench/main.stet times the codec on its standard input. These are for 4 MB of source code, on one x86-64 core.
@@ -172,7 +218,7 @@ These rules are proved for every input and all 3,168 settings. What a stream sta
 - `encode` writes the shortest stream that its settings allow. Data grows by at most an eighth, plus 3 bytes, or 4 with differences.
 
 **Tuning**
-- `tune` fails only if no candidate fits. It then gives the least memory that would do, or says that the list was empty.
+- `tune` fails only if no candidate's reported memory fits the limit. It then gives the least memory that would do, or says that the list was empty.
 - Otherwise, of the candidates that fit, it picks the one that encodes your sample smallest, and reports that stream's exact size. A tie goes to less memory, and then to the earlier candidate.
 - If you pass no list, every setting is a candidate. So the result is never larger than with `ordinary_settings`, which has exactly those without differences.
 
@@ -183,7 +229,8 @@ The proofs assume that memory doesn't run out, and that Stet's own libraries mee
 A program that imports the package proves the decoder's claims again, which adds about half a minute to its first `stet prove`. test/importer.sh checks that this works. slow/importer.sh also checks the examples above and `stet prove deps`.
 
 ## What's only tested
-- A built decoder takes exactly the reported memory. The proofs only show that the tuner and `reset_to` go by the formula above. test/hosts.sh measures the real thing at every setting, and needs a C compiler.
+- A built decoder's state and the one block that it asks for are exactly the reported memory. The proofs only show that the tuner and `reset_to` go by the formula above. test/hosts.sh measures both at every setting, and needs a C compiler.
+- What a decoder really takes with the built-in allocator is within the bound above. test/allocator.sh measures that, and another version of Stet could change it.
 - After `reset_to`, each single call gives the same counts as a new decoder's would, and leaves the same bytes in the rest of its output. The proofs cover the bytes that are produced, and the counts for a whole stream.
 - `decode` fails with `trailing_bytes` only if there are some. The proofs would also allow that failure for a stream that's over `max_bytes`.
 - `decode` refuses a stream that's over `max_bytes` without first taking the memory for it. test/hosts.sh measures that too.

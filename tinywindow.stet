@@ -41,8 +41,11 @@ pub const all_settings: List<Settings> = format.all_settings
 // Just the 96 without differences, which are every pair of widths that the format allows.
 pub const ordinary_settings: List<Settings> = format.ordinary_settings
 
-// Tries each candidate whose decoder takes at most memory_limit bytes, and returns the one that
+// Tries each candidate whose decoder_memory() is at most memory_limit, and returns the one that
 // encodes the sample smallest. A tie goes to less memory, and then to the earlier candidate.
+//
+// The limit counts a decoder's state and the one block that it asks for, and not what an allocator
+// adds to that block. README.md shows how to tune for a hard budget.
 pub fn tune(sample: [u8], memory_limit: Int, candidates: [Settings] = all_settings) -> Tuning
     fails TuneError {
   claim terminates

@@ -107,6 +107,11 @@ test "a limit counts a decoder's state and its block, and nothing that an alloca
     == Tuning { settings: gamma_settings(8, passes: 2), memory: 300, encoded_size: 1106 }
 }
 
+test "tuning for a hard budget of 300 bytes, as README.md shows, leaves room for the allocator" {
+  expect tune(gamma_table(), 300 * 100 / 140)
+    == Tuning { settings: gamma_settings(5, passes: 1), memory: 74, encoded_size: 1141 }
+}
+
 test "one decoder unpacks three tables that are stored back to back" {
   tables = [gamma_table(), rising_numbers(), copy "red green blue ".repeat(1000).bytes]
   settings = [

@@ -31,6 +31,8 @@ fn unpack(flash: [u8], settings: Settings, on_piece: fn([u8])) {
 fn main() {
   speeds = fan_table()
   Console.print("The table has {speeds.size} bytes.")
+
+  // A limit leaves out what an allocator adds. README.md shows how to tune for a hard budget.
   for limit in [64, 300, 4096] {
     tuning = tinywindow.tune(speeds, memory_limit: limit)
     Console.print(

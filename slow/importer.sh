@@ -28,4 +28,7 @@ use_example 3
 test "$(stet run)" = "A table of 15000 bytes ends at 115
 A table of 16384 bytes ends at 263"
 stet prove
+use_example 4
+test "$(stet run)" = "1141 bytes, and the decoder asks for 74"
+stet prove
 stet prove deps

@@ -49,8 +49,8 @@ pub data Settings {
 // The bytes in the decoder's window, which is also the farthest that a match can reach.
 pub fn Settings.window_size(self) -> Size { @widths().window_size() }
 
-// The exact bytes that a Decoder takes in a native build, which are its state, its window and what
-// it needs to undo any differences.
+// The exact bytes of a Decoder's state in a native build, and of the one block that it asks for,
+// which holds its window and what it needs to undo any differences. An allocator may add to that.
 pub fn Settings.decoder_memory(self) -> Size {
   claim result
     == 40 + pow2(@window_bits) + match @differences {

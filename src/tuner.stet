@@ -6,7 +6,8 @@ import ./format { Differences, Settings }
 import ./matches { Finder, Match }
 import ./meaning
 
-// The settings, the exact bytes that their decoder takes, and the size of the sample's stream.
+// The settings, their decoder_memory(), and the size of the sample's stream. `memory` leaves out
+// whatever an allocator adds.
 pub data Tuning { settings: Settings, memory: Size, encoded_size: Size }
 
 pub type TuneError = no_candidates | nothing_fits(least_memory: Size)

@@ -11,6 +11,10 @@ fi
 # Unless README.md allows for the allocator, it promises the reported memory itself.
 percent=$(sed -nE 's/.*really takes at most ([0-9]+)% more.*/\1/p' README.md)
 percent=${percent:-0}
+if ! grep -qF "memory_limit: budget * 100 / $((100 + percent)))" README.md; then
+  echo "README.md's hard budget doesn't go by its bound of $percent%"
+  exit 1
+fi
 
 mkdir -p tmp
 stet build test/memory/resident.stet -o tmp/resident
