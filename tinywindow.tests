@@ -60,6 +60,13 @@ test "a failure in a two-byte header says which byte" {
   expect decode(hex("13 48 01")) fails :damaged(:wrong_header, 0)
 }
 
+const ramp_stream = hex("11 48 20 00 18 58 01 01")
+
+test "a cut stream fails as cut short, but may not if other bytes follow the cut" {
+  expect decode(ramp_stream[..7]) fails :truncated
+  expect decode(concat([ramp_stream[..7], hex("44 02 08 BC 08")])) fails :trailing_bytes(9)
+}
+
 fn rising_numbers() -> List<u8> {
   List.filled_by(4096 * 4, at => u32(32_768 + 24 * (at / 4)).le_bytes()[at % 4])
 }

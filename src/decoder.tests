@@ -235,6 +235,18 @@ const tiny = Settings { window_bits: 4 }
 const pairs = hex("01 02").repeat(5)
 const pairs_stream = hex("44 02 08 BC 08")
 
+test "a cut stream asks for more input, and can finish if other bytes follow the cut" {
+  var decoder = Decoder(by_twos)
+  cut = ramp_stream[..7]
+  expect decode_in_pieces(edit decoder, cut, 1, 50)
+    == Outcome { bytes: ramp, ending: :truncated, consumed: 7 }
+
+  // There's no checksum, so the next stream's bytes pass as a literal and an end marker.
+  decoder.reset()
+  expect decode_in_pieces(edit decoder, concat([cut, pairs_stream]), each(1, 50), 50)
+    == Outcome { bytes: ramp + hex("22"), ending: :finished, consumed: 9 }
+}
+
 fn check_decodes(edit decoder: Decoder, stream: [u8], data: [u8], piece_size: Int) {
   expect decode_in_pieces(edit decoder, stream, piece_size, piece_size)
     == Outcome { bytes: data, ending: :finished, consumed: stream.size }
