@@ -125,7 +125,7 @@ pub fn largest_serves_all(largest: Settings, turns: [Settings], input: [u8], edi
   }
 }
 
-// If a stream is cut before its end, it gives some of its own bytes, and then asks for more input.
+// If the input ends before a stream does, it gives some of its own bytes, and then asks for more.
 pub proof fn cut_short_never_finishes(decoder: Decoder, stream: [u8], size: Size, pieces: [Piece]) {
   whole = decode_in_pieces(decoder, stream, [])
 
@@ -190,6 +190,24 @@ pub proof fn decode_refuses_cut_stream(stream: [u8], size: Size, max_bytes: Size
 
   settings = tinywindow.settings_of(stream) else Settings {}
   meaning.more_input_only_adds(stream[..size], stream, settings)
+}
+
+// If the input ends before a stream does, `decode` never accepts it, whatever the limit.
+pub proof fn decode_never_accepts_cut_stream(
+  decoder: Decoder,
+  stream: [u8],
+  size: Size,
+  max_bytes: Size,
+) {
+  whole = decode_in_pieces(decoder, stream, [])
+
+  require size <= stream.size
+
+  claim if whole.stop == :finished and size < whole.consumed {
+    tinywindow.decode(stream[..size], max_bytes) fails
+  }
+
+  meaning.more_input_only_adds(stream[..size], stream, decoder.settings())
 }
 
 // No stream that decodes to some data is shorter than the one that `encode` writes with its
