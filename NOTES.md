@@ -7,7 +7,7 @@
 1. I get back exactly the bytes that I encoded.
 2. The decoded bytes are the same however I divide the input and the output, even one byte at a time.
 3. The decoder never allocates after setup.
-4. No stream, however damaged, crashes or hangs the decoder, and one that's cut short never passes as whole.
+4. No stream, however damaged, crashes or hangs the decoder, and one that's cut short never passes as whole if the input ends at the cut.
 5. The tuner picks the smallest result among the tried settings that fit my limit, so allowing differences never makes my result larger.
 6. A decoder's state and the one block that it asks for are exactly the reported memory, and what it really takes is within README.md's bound.
 7. Every byte that the decoder hands me is my data's own byte and never a difference, wherever it pauses, and also when the stream then turns out to be cut short.
@@ -19,7 +19,7 @@
 - The memory limit counts what the reported memory does. Whatever an allocator adds to the block is outside both, as are the stack and my buffers. README.md says so wherever I choose a limit, and nowhere promises more.
 - The encoder and the tuner run on the build machine.
 - Stet's 64-bit targets are enough, and setup may use the heap.
-- There's no checksum, since a firmware image is checked as a whole.
+- There's no checksum, since a firmware image is checked as a whole. So a flipped bit may go unnoticed, and a cut stream may finish with wrong bytes if others follow it. Tables that are stored back to back have to be checked as a whole first.
 - A call may overwrite all of the output that it's given.
 - Differences may add at most stride × passes + 8 bytes to a decoder's reported memory.
 - Without a list, the tuner's candidates are the 96 settings without differences, then those with one pass by rising stride, and then those with two. Each group of 96 is ordered by length size, and then by window size.

@@ -74,6 +74,8 @@ fn main() {
 ## Several tables, one decoder
 `reset_to` gives a decoder the next stream's settings. It never allocates, so **make the decoder with the settings that need the most memory.** It refuses any that need more.
 
+**Tables that are stored back to back have to be checked as a whole first,** as by a checksum of the firmware image. A stream has none of its own, so a cut is only sure to be noticed if the input ends there. A table that's cut short can run on into the next one, and finish with wrong bytes.
+
 ```stet
 import local/tinywindow { DecodeError, Decoder }
 
@@ -91,7 +93,8 @@ fn main() {
   // They report 56 and 172 bytes, so a decoder that's made for the second serves both.
   largest = if first.memory > second.memory { first.settings } else { second.settings }
 
-  // On the device, read each table's settings from its header.
+  // On the device, once `flash` has been checked as a whole, read each table's settings from its
+  // header.
   var decoder = Decoder(largest), output = [u8(0); 8], offset = 0
   while offset < flash.size {
     settings = tinywindow.settings_of(flash[offset..])
@@ -199,7 +202,7 @@ These rules are proved for every input and all 3,168 settings. What a stream sta
 **Decoding**
 - A decoder produces exactly the bytes that its stream stands for. With differences, it gives the data's own bytes and never a difference, wherever it pauses and even if the input ends early.
 - However you divide the input and the output, you get the same bytes, the same ending and the same total consumed. That holds for damaged streams too, and after a `reset`.
-- If the input ends before the stream does, a decoder gives the start of the data and asks for more input. It never finishes. The whole-stream `decode` fails with `truncated`, if it would have accepted the complete stream.
+- If the input ends before the stream does, a decoder gives the start of the data and asks for more input. It never finishes. The whole-stream `decode` fails whatever its limit, and does so with `truncated` if it would have accepted the complete stream.
 - A decoder asks for more input only when it has consumed all that it was given, and for more room only when the output is full and there's another byte.
 - It consumes nothing after a stream's end. Once it has finished or failed, the next call says so again.
 - `settings_of` returns the settings in a stream's header, or none if the header is incomplete or invalid.
