@@ -30,6 +30,9 @@ test "a limit allows exactly that many bytes" {
 test "a failure reads as a sentence" {
   expect "{DecodeError.damaged(:bad_padding, 1)}"
     == "the bits after the end marker aren't zero (found at byte 1)"
+  expect "{DecodeError.truncated}" == "the stream is cut short"
+  expect "{DecodeError.trailing_bytes(8)}" == "there's more data after the stream's end, at byte 8"
+  expect "{DecodeError.too_large(8)}" == "the decoded data is larger than max_bytes, which is 8"
   expect "{TooLittleMemory { needed: 552, available: 296 }}"
     == "the settings need 552 bytes of memory, but the decoder was made with 296"
 }
@@ -65,6 +68,13 @@ const ramp_stream = hex("11 48 20 00 18 58 01 01")
 test "a cut stream fails as cut short, but may not if other bytes follow the cut" {
   expect decode(ramp_stream[..7]) fails :truncated
   expect decode(concat([ramp_stream[..7], hex("44 02 08 BC 08")])) fails :trailing_bytes(9)
+}
+
+test "a whole stream that's over the limit is too large, and has nothing after its end" {
+  expect decode(ramp_stream, 9) == hex("10 00 13 00 16 00 19 00 1C")
+  expect decode(ramp_stream, 8) fails :too_large(8)
+  expect decode(ramp_stream, 0) fails :too_large(0)
+  expect decode(concat([ramp_stream, hex("00")]), 9) fails :trailing_bytes(8)
 }
 
 fn rising_numbers() -> List<u8> {
