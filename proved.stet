@@ -181,6 +181,17 @@ pub proof fn cut_stream_gives_own_bytes(decoder: Decoder, data: [u8], size: Size
   meaning.more_input_only_adds(stream.first_items(size), stream, decoder.settings())
 }
 
+// A stream that's whole is refused only as too large, and only by a limit that its data is over.
+pub proof fn whole_stream_is_only_too_large(stream: [u8], enough: Size, max_bytes: Size) {
+  claim if tinywindow.decode(stream, enough) returns data {
+    if data.size <= max_bytes {
+      tinywindow.decode(stream, max_bytes) == data
+    } else {
+      tinywindow.decode(stream, max_bytes) fails :too_large(_)
+    }
+  }
+}
+
 // If `decode` accepts a stream, it calls any shorter start of that stream truncated.
 pub proof fn decode_refuses_cut_stream(stream: [u8], size: Size, max_bytes: Size) {
   require size < stream.size
