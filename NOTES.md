@@ -14,6 +14,7 @@
 8. Settings without differences give the same stream in the same memory as they did before there were differences, and every stream written so far still decodes.
 9. A stream decodes to the same bytes whichever settings the decoder had before.
 10. Nothing of an earlier stream ever shows in a later one.
+11. Every failure that I get from decoding a whole stream is true of that stream.
 
 ## Other rules
 - The memory limit counts what the reported memory does. Whatever an allocator adds to the block is outside both, as are the stack and my buffers. README.md says so wherever I choose a limit, and nowhere promises more.

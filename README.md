@@ -206,7 +206,8 @@ These rules are proved for every input and all 3,168 settings. What a stream sta
 - A decoder asks for more input only when it has consumed all that it was given, and for more room only when the output is full and there's another byte.
 - It consumes nothing after a stream's end. Once it has finished or failed, the next call says so again.
 - `settings_of` returns the settings in a stream's header, or none if the header is incomplete or invalid.
-- The whole-stream `decode` succeeds exactly when it's given one complete, valid stream with nothing after it, whose data fits in `max_bytes`. Its failures `truncated`, `damaged` and `too_large` are true of the stream, and `trailing_bytes` gives the place where the stream ends.
+- The whole-stream `decode` succeeds exactly when it's given one complete, valid stream with nothing after it, whose data fits in `max_bytes`.
+- Each of its four failures is true of the stream, whatever the limit. `trailing_bytes` is given only if there are bytes after the stream's end, and says where they start. A whole stream is only ever refused as `too_large`.
 
 **Resetting**
 - `reset_to` succeeds exactly when the new settings need no more memory than the decoder was made with. Otherwise it changes nothing, and reports both sizes.
@@ -235,6 +236,5 @@ A program that imports the package proves the decoder's claims again, which adds
 - A built decoder's state and the one block that it asks for are exactly the reported memory. The proofs only show that the tuner and `reset_to` go by the formula above. test/hosts.sh measures both at every setting, and needs a C compiler.
 - What a decoder really takes with the built-in allocator is within the bound above. test/allocator.sh measures that, and another version of Stet could change it.
 - After `reset_to`, each single call gives the same counts as a new decoder's would, and leaves the same bytes in the rest of its output. The proofs cover the bytes that are produced, and the counts for a whole stream.
-- `decode` fails with `trailing_bytes` only if there are some. The proofs would also allow that failure for a stream that's over `max_bytes`.
 - `decode` refuses a stream that's over `max_bytes` without first taking the memory for it. test/hosts.sh measures that too.
 - src/meaning.stet is the format that src/format.stet describes. The tests compare the codec with streams that were worked by hand, and with a second plain decoder, at all 96 pairs of widths and all 32 kinds of differences.

@@ -141,7 +141,8 @@ pub fn decode(stream: [u8], max_bytes: Size = system.default_decode_limit) -> Li
     match e {
       :truncated => whole.ending == :truncated
       :damaged(damage, offset) => whole.ending == :damaged(damage) and offset == whole.size - 1
-      :trailing_bytes(offset) => whole.ending == :finished and offset == whole.size
+      :trailing_bytes(offset) =>
+        whole.ending == :finished and offset == whole.size and offset < stream.size
       :too_large(limit) => limit == max_bytes and whole.bytes.size > max_bytes
     }
   }
