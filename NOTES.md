@@ -1,7 +1,7 @@
 # Notes
 
 ## Open questions
-1. **Is it right to refuse a reset whose settings need more memory than the decoder has?** The ticket sets no limit on the new settings, but a decoder could only take larger ones by allocating, against rule 3, or by holding spare memory from the start, against rules 6 and 8. So that reset fails, and changes nothing. A decoder that's made with the settings whose `decoder_memory()` is largest serves all of the tables. For the ticket's three, that's 300 bytes in place of 528.
+None.
 
 ## Rules that must always hold
 1. I get back exactly the bytes that I encoded.
@@ -30,8 +30,9 @@
 - A decoder may pause between the two bytes of a header.
 - To the whole-stream `decode`, a valid first byte of a two-byte header, alone, is cut short, and a second byte that's no ordinary header is a wrong header at byte 1.
 - A decoder leaves any bytes after the stream's end unconsumed, so streams can be stored back to back. The whole-stream `decode` refuses them.
+- Decoding a whole stream has no limit unless I give one.
 - An output of exactly the data's size is enough to reach `:finished`.
 - Once a stream has finished or failed, further calls say so again and consume nothing, until a reset.
 - A reset may give new settings, at any time and as often as I like. The decoder then behaves as a new one with those settings would. A reset without settings keeps those that it has now, and nothing else changes them.
 - A decoder keeps all of the memory that it was made with, whatever its settings are later. New settings fit if their `decoder_memory()` is no more than that, even with a larger window or more differences.
-- A reset that's refused gives the memory that was needed and the memory that there is, and leaves the settings and the old stream as they were.
+- A reset whose settings don't fit is refused. It gives the memory that was needed and the memory that there is, and leaves the settings and the old stream as they were.
