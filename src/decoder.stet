@@ -423,6 +423,7 @@ fn Machine.run(edit self, input: [u8], edit output: [u8], edit at: Cursor) -> St
   }
 
   loop {
+    // The cursor never passes the end of either buffer.
     invariant at.is_within(input, output)
     invariant @is_past_header() and @is_partway(input, output, at)
     decreases @bits_left(input, at)

@@ -105,6 +105,7 @@ fn Block.find_matches(self, window_size: Size, edit found: [Match]) {
   var window = RankSet(@text.size)
   first = max(@start - window_size, 0)
   for at in first..@start {
+    // The set holds the ranks of the positions from `first` up to this one.
     invariant window.room() >= @text.size and @is_window(window, first, at)
 
     window.add(@ranks[at])
