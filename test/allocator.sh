@@ -8,16 +8,15 @@ if [ "$(uname -sm)" != "Linux x86_64" ]; then
   exit 0
 fi
 
-# Unless README.md allows for the allocator, it promises the reported memory itself.
+# The bound is read from README.md, so that it can't promise more than is measured.
 percent=$(sed -nE 's/.*really takes at most ([0-9]+)% more.*/\1/p' README.md)
-percent=${percent:-0}
 if ! grep -qF "memory_limit: budget * 100 / $((100 + percent)))" README.md; then
-  echo "README.md's hard budget doesn't go by its bound of $percent%"
+  echo "README.md has to give a bound, and a hard budget that goes by it"
   exit 1
 fi
 
 mkdir -p tmp
-stet build test/memory/resident.stet -o tmp/resident
+stet build bench/resident.stet -o tmp/resident
 status=0
 
 # Takes window_bits, and then any stride and passes.

@@ -1,6 +1,7 @@
 // Prints the memory that a decoder reports, and then what it really takes, which is how much the
 // process grows for each of many live ones. Freed blocks would be used again, so each run measures
 // just one setting. The arguments are window_bits, and then any stride and passes.
+// test/allocator.sh runs it for every size of block.
 
 import io
 import tinywindow { Decoder, Differences, Settings }
