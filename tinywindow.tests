@@ -1,4 +1,4 @@
-import ./src/samples { hex }
+import ./src/samples { hex, pairs_stream, ramp, ramp_stream }
 
 test "decoding undoes encoding" (data: List<u8>, settings: Settings) {
   stream = encode(data, settings)
@@ -50,7 +50,7 @@ fn check_stream(data: [u8], stride: Stride, passes: Passes, stream: [u8]) {
 }
 
 test "streams with differences, worked by hand" {
-  check_stream(hex("10 00 13 00 16 00 19 00 1C"), 2, 1, hex("11 48 20 00 18 58 01 01"))
+  check_stream(ramp, 2, 1, ramp_stream)
   check_stream(hex("F8 07 FB 07 FE 07 01 07 04 07 07"), 2, 1, hex("11 48 F0 1D 18 00 D0 02 02"))
   check_stream(List.filled_by(19, i => u8.wrap(i * i)), 1, 2, hex("02 48 00 04 10 F8 00 01"))
   check_stream([], 16, 2, hex("F2 48 01"))
@@ -63,18 +63,25 @@ test "a failure in a two-byte header says which byte" {
   expect decode(hex("13 48 01")) fails :damaged(:wrong_header, 0)
 }
 
-const ramp_stream = hex("11 48 20 00 18 58 01 01")
-
 test "a cut stream fails as cut short, but may not if other bytes follow the cut" {
   expect decode(ramp_stream[..7]) fails :truncated
-  expect decode(concat([ramp_stream[..7], hex("44 02 08 BC 08")])) fails :trailing_bytes(9)
+  expect decode(concat([ramp_stream[..7], pairs_stream])) fails :trailing_bytes(9)
 }
 
 test "a whole stream that's over the limit is too large, and has nothing after its end" {
-  expect decode(ramp_stream, 9) == hex("10 00 13 00 16 00 19 00 1C")
+  expect decode(ramp_stream, 9) == ramp
   expect decode(ramp_stream, 8) fails :too_large(8)
   expect decode(ramp_stream, 0) fails :too_large(0)
   expect decode(concat([ramp_stream, hex("00")]), 9) fails :trailing_bytes(8)
+}
+
+const words = "red green blue ".repeat(1000)
+const words_settings = Settings { window_bits: 4, length_bits: 8 }
+
+const rising_settings = Settings {
+  window_bits: 7,
+  length_bits: 8,
+  differences: Differences { stride: 4 },
 }
 
 fn rising_numbers() -> List<u8> {
@@ -83,8 +90,7 @@ fn rising_numbers() -> List<u8> {
 
 test "the tuner finds a table's differences, unless it's asked for the ordinary settings" {
   numbers = rising_numbers()
-  settings = Settings { window_bits: 7, length_bits: 8, differences: Differences { stride: 4 } }
-  expect tune(numbers, 300) == Tuning { settings, memory: 172, encoded_size: 148 }
+  expect tune(numbers, 300) == Tuning { settings: rising_settings, memory: 172, encoded_size: 148 }
   expect tune(numbers, 300, ordinary_settings) == Tuning {
     settings: Settings { window_bits: 4, length_bits: 2 },
     memory: 56,
@@ -93,13 +99,7 @@ test "the tuner finds a table's differences, unless it's asked for the ordinary 
 }
 
 test "it leaves differences out where they don't help" {
-  words = "red green blue ".repeat(1000)
-  expect tune(words, 300) == Tuning {
-    settings: Settings { window_bits: 4, length_bits: 8 },
-    memory: 56,
-    encoded_size: 115,
-  }
-
+  expect tune(words, 300) == Tuning { settings: words_settings, memory: 56, encoded_size: 115 }
   expect tune(words, 55) fails :nothing_fits(56)
 }
 
@@ -130,12 +130,8 @@ test "tuning for a hard budget of 300 bytes, as README.md shows, leaves room for
 }
 
 test "one decoder unpacks three tables that are stored back to back" {
-  tables = [gamma_table(), rising_numbers(), copy "red green blue ".repeat(1000).bytes]
-  settings = [
-    Settings { window_bits: 8, length_bits: 5, differences: Differences { stride: 2, passes: 2 } },
-    Settings { window_bits: 7, length_bits: 8, differences: Differences { stride: 4 } },
-    Settings { window_bits: 4, length_bits: 8 },
-  ]
+  tables = [gamma_table(), rising_numbers(), copy words.bytes]
+  settings = [gamma_settings(8, passes: 2), rising_settings, words_settings]
   stored = List.filled_by(3, i => encode(tables[i], settings[i])).flatten()
 
   var decoder = Decoder(settings[0]), output = [u8(0); 7], offset = 0

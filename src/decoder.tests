@@ -1,7 +1,7 @@
 import random
 import ./encoder
 import ./plain { Outcome }
-import ./samples { hex }
+import ./samples { hex, pairs, pairs_settings, pairs_stream, ramp, ramp_settings, ramp_stream }
 
 // The most input and output that a call is given.
 const piece_sizes = [1, 7, 50, 300, 5000]
@@ -160,12 +160,8 @@ test "a reset at any point leaves nothing of the last stream" (seed: u16, room: 
   expect decode_in_pieces(edit decoder, stream, 7, 7) == plain.decode(stream, Settings {})
 }
 
-const by_twos = Settings { differences: Differences { stride: 2 } }
-const ramp = hex("10 00 13 00 16 00 19 00 1C")
-const ramp_stream = hex("11 48 20 00 18 58 01 01")
-
 test "a table comes back a byte at a time, and into an output of exactly its size" {
-  var decoder = Decoder(by_twos), output = [u8(0); 9]
+  var decoder = Decoder(ramp_settings), output = [u8(0); 9]
   expect decode_in_pieces(edit decoder, ramp_stream, 1, 1)
     == Outcome { bytes: ramp, ending: :finished, consumed: 8 }
 
@@ -176,7 +172,7 @@ test "a table comes back a byte at a time, and into an output of exactly its siz
 }
 
 test "a table that's cut short gives its own bytes, and a reset forgets them" {
-  var decoder = Decoder(by_twos), output = [u8(0); 11]
+  var decoder = Decoder(ramp_settings), output = [u8(0); 11]
   expect decoder.decode(ramp_stream[..6], edit output)
     == Progress { status: :needs_input, consumed: 6, produced: 3 }
   expect output[..3] == hex("10 00 13")
@@ -187,7 +183,7 @@ test "a table that's cut short gives its own bytes, and a reset forgets them" {
 }
 
 test "the bytes before damage are the table's own" {
-  var decoder = Decoder(by_twos), output = [u8(0); 64]
+  var decoder = Decoder(ramp_settings), output = [u8(0); 64]
   expect decoder.decode(hex("11 48 20 00 18 58 01 81"), edit output) fails Damaged {
     damage: :bad_padding,
     consumed: 8,
@@ -217,9 +213,9 @@ fn check_wrong_header(settings: Settings, stream: [u8], consumed: Size) {
 }
 
 test "a header is refused at the first byte that differs" {
-  check_wrong_header(by_twos, hex("48 01"), 1)
-  check_wrong_header(by_twos, hex("12 48 01"), 1)
-  check_wrong_header(by_twos, hex("11 47 01"), 2)
+  check_wrong_header(ramp_settings, hex("48 01"), 1)
+  check_wrong_header(ramp_settings, hex("12 48 01"), 1)
+  check_wrong_header(ramp_settings, hex("11 47 01"), 2)
   check_wrong_header(Settings {}, ramp_stream, 1)
 }
 
@@ -231,12 +227,8 @@ test "a reset at any point leaves no sums behind" (seed: u16, settings: Settings
   expect decode_in_pieces(edit decoder, stream, 7, 7) == plain.decode(stream, settings)
 }
 
-const tiny = Settings { window_bits: 4 }
-const pairs = hex("01 02").repeat(5)
-const pairs_stream = hex("44 02 08 BC 08")
-
 test "a cut stream asks for more input, and can finish if other bytes follow the cut" {
-  var decoder = Decoder(by_twos)
+  var decoder = Decoder(ramp_settings)
   cut = ramp_stream[..7]
   expect decode_in_pieces(edit decoder, cut, 1, 50)
     == Outcome { bytes: ramp, ending: :truncated, consumed: 7 }
@@ -254,16 +246,16 @@ fn check_decodes(edit decoder: Decoder, stream: [u8], data: [u8], piece_size: In
 
 test "one decoder takes other settings, and goes back to its own" {
   piece_size = each(1, 5000)
-  var decoder = Decoder(by_twos)
+  var decoder = Decoder(ramp_settings)
   check_decodes(edit decoder, ramp_stream, ramp, piece_size)
-  decoder.reset_to(tiny)
+  decoder.reset_to(pairs_settings)
   check_decodes(edit decoder, pairs_stream, pairs, piece_size)
-  decoder.reset_to(by_twos)
+  decoder.reset_to(ramp_settings)
   check_decodes(edit decoder, ramp_stream, ramp, piece_size)
 }
 
 test "new settings drop the rest of a repeat, half a header or a failure" {
-  var decoder = Decoder(by_twos), output = [u8(0); 5]
+  var decoder = Decoder(ramp_settings), output = [u8(0); 5]
   match each(0..3) {
     0 => {
       expect decoder.decode(ramp_stream, edit output).status == :needs_output
@@ -277,14 +269,14 @@ test "new settings drop the rest of a repeat, half a header or a failure" {
     }
   }
 
-  decoder.reset_to(tiny)
+  decoder.reset_to(pairs_settings)
   check_decodes(edit decoder, pairs_stream, pairs, each(1, 5000))
 }
 
 test "the settings that it was made with become a wrong header, and a plain reset keeps the new" {
   refused = Outcome { bytes: [], ending: :wrong_header, consumed: 1 }
-  var decoder = Decoder(by_twos)
-  decoder.reset_to(tiny)
+  var decoder = Decoder(ramp_settings)
+  decoder.reset_to(pairs_settings)
   expect decode_in_pieces(edit decoder, ramp_stream, 50, 50) == refused
   decoder.reset()
   check_decodes(edit decoder, pairs_stream, pairs, 50)
@@ -293,9 +285,9 @@ test "the settings that it was made with become a wrong header, and a plain rese
 }
 
 test "a repeat can't reach what was decoded with the old settings" {
-  var decoder = Decoder(by_twos)
+  var decoder = Decoder(ramp_settings)
   check_decodes(edit decoder, ramp_stream, ramp, 50)
-  decoder.reset_to(tiny)
+  decoder.reset_to(pairs_settings)
   expect decode_in_pieces(edit decoder, hex("44 03 02"), 50, 50)
     == Outcome { bytes: [], ending: :bad_distance, consumed: 3 }
 }
@@ -304,15 +296,16 @@ test "the old window isn't taken for the new sums" {
   erased = List.filled(1000, u8(0xff))
   var decoder = Decoder()
   check_decodes(edit decoder, encoder.encode(erased, Settings {}), erased, 50)
-  decoder.reset_to(Settings { ..tiny, differences: Differences { stride: 16, passes: 2 } })
+  decoder.reset_to(Settings { window_bits: 4, differences: Differences { stride: 16, passes: 2 } })
   check_decodes(edit decoder, hex("F2 44 0A 18 38 08"), hex("05 06 07"), 50)
 }
 
 test "settings fit by their whole memory, and not a byte more" {
   // These take 88 bytes, of which the window is only 16.
-  var decoder = Decoder(Settings { ..tiny, differences: Differences { stride: 16, passes: 2 } })
+  var decoder =
+    Decoder(Settings { window_bits: 4, differences: Differences { stride: 16, passes: 2 } })
   exact = Settings { window_bits: 5, differences: Differences { stride: 16 } }
-  decoder.reset_to(tiny)
+  decoder.reset_to(pairs_settings)
   decoder.reset_to(exact)
   data = samples.repetitive(1, 500)
   check_decodes(edit decoder, encoder.encode(data, exact), data, 7)
@@ -324,7 +317,7 @@ test "settings fit by their whole memory, and not a byte more" {
 }
 
 test "a reset that's refused leaves the stream where it was" {
-  var decoder = Decoder(by_twos), output = [u8(0); 9]
+  var decoder = Decoder(ramp_settings), output = [u8(0); 9]
   first = decoder.decode(ramp_stream, edit output[..5])
   expect decoder.reset_to(Settings { window_bits: 9 }) fails TooLittleMemory {
     needed: 552,

@@ -1,6 +1,16 @@
 // Data for the other tests. Generated lists are too short to fill a window, and seldom repeat.
 
 import random
+import ./format { Differences, Settings }
+
+// Two streams that were worked by hand, with their data and settings. The first has differences.
+pub const ramp = hex("10 00 13 00 16 00 19 00 1C")
+pub const ramp_stream = hex("11 48 20 00 18 58 01 01")
+pub const ramp_settings = Settings { differences: Differences { stride: 2 } }
+
+pub const pairs = hex("01 02").repeat(5)
+pub const pairs_stream = hex("44 02 08 BC 08")
+pub const pairs_settings = Settings { window_bits: 4 }
 
 // Reads bytes such as "11 48 01".
 pub fn hex(text: Str) -> List<u8> {
