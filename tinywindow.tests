@@ -6,7 +6,7 @@ test "decoding undoes encoding" (data: List<u8>, settings: Settings) {
   expect decode(stream) == data
 }
 
-test "and does so for data that's larger than any window" {
+test "decoding undoes encoding for data that's larger than any window" {
   window_bits = each(4..16)
   data = samples.repetitive(window_bits, 100_000)
   expect decode(encode(data, Settings { window_bits: u8(window_bits), length_bits: 6 })) == data
@@ -21,7 +21,7 @@ test "a failure says what's wrong, and where" {
   expect decode([0x48, 0b0100_1, 0]) fails :damaged(:bad_distance, 2)
 }
 
-test "a limit allows exactly that many bytes" {
+test "max_bytes allows exactly that many bytes" {
   data = List.filled(each(1, 16_384, 40_000), u8(0))
   expect decode(encode(data), max_bytes: data.size) == data
   expect decode(encode(data), max_bytes: data.size - 1) fails :too_large(_)
@@ -49,7 +49,7 @@ fn check_stream(data: [u8], stride: Stride, passes: Passes, stream: [u8]) {
   expect decode(stream) == data
 }
 
-test "streams with differences, worked by hand" {
+test "streams with differences are the ones that were worked by hand" {
   check_stream(ramp, 2, 1, ramp_stream)
   check_stream(hex("F8 07 FB 07 FE 07 01 07 04 07 07"), 2, 1, hex("11 48 F0 1D 18 00 D0 02 02"))
   check_stream(List.filled_by(19, i => u8.wrap(i * i)), 1, 2, hex("02 48 00 04 10 F8 00 01"))
@@ -98,7 +98,7 @@ test "the tuner finds a table's differences, unless it's asked for the ordinary 
   }
 }
 
-test "it leaves differences out where they don't help" {
+test "the tuner leaves differences out where they don't help" {
   expect tune(words, 300) == Tuning { settings: words_settings, memory: 56, encoded_size: 115 }
   expect tune(words, 55) fails :nothing_fits(56)
 }
@@ -117,14 +117,14 @@ fn gamma_settings(window_bits: WindowBits, passes: Passes) -> Settings {
   Settings { window_bits, length_bits: 5, differences: Differences { stride: 2, passes } }
 }
 
-test "a limit counts a decoder's state and its block, and nothing that an allocator adds" {
+test "the gamma table tunes to two passes, for limits of 1,100 and 300 bytes" {
   expect tune(gamma_table(), 1100)
     == Tuning { settings: gamma_settings(10, passes: 2), memory: 1068, encoded_size: 901 }
   expect tune(gamma_table(), 300)
     == Tuning { settings: gamma_settings(8, passes: 2), memory: 300, encoded_size: 1106 }
 }
 
-test "tuning for a hard budget of 300 bytes, as README.md shows, leaves room for the allocator" {
+test "the gamma table tunes to 74 bytes of memory for README.md's hard budget of 300" {
   expect tune(gamma_table(), 300 * 100 / 140)
     == Tuning { settings: gamma_settings(5, passes: 1), memory: 74, encoded_size: 1141 }
 }

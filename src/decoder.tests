@@ -48,14 +48,14 @@ fn check_against_model(stream: [u8], settings: Settings) {
   }
 }
 
-test "pieces make no difference, at any setting" {
+test "pieces make no difference, at any pair of widths" {
   for seed, settings in format.ordinary_settings {
     stream = encoder.encode(samples.repetitive(seed, 1500), settings)
     check_against_model(concat([stream, "and what comes after it"]), settings)
   }
 }
 
-test "nor with any differences" {
+test "pieces make no difference, with any kind of differences" {
   for seed in 0..32 {
     asked = Differences { stride: u8(seed % 16 + 1), passes: u8(seed / 16 + 1) }
     settings = Settings { ..format.ordinary_settings[seed * 7 % 96], differences: asked }
@@ -67,23 +67,27 @@ test "nor with any differences" {
   }
 }
 
-test "nor when the largest window wraps around" {
+test "pieces make no difference when the largest window wraps around" {
   settings = Settings { window_bits: 15, length_bits: 8 }
   check_against_model(encoder.encode(samples.repetitive(1, 80_000), settings), settings)
 }
 
-test "nor in a stream with a flipped bit" (seed: u16, settings: Settings) {
+test "pieces make no difference in a stream with a flipped bit" (seed: u16, settings: Settings) {
   var stream = encoder.encode(samples.repetitive(seed, 600), settings), rng = random.new(seed)
   stream[rng.below(stream.size)] ^= u8(1) << rng.below(8)
   check_against_model(stream, settings)
 }
 
-test "nor in a stream that turns into noise" (seed: u16, settings: Settings, noise: List<u8>) {
+test "pieces make no difference in a stream that turns into noise" (
+  seed: u16,
+  settings: Settings,
+  noise: List<u8>,
+) {
   stream = encoder.encode(samples.repetitive(seed, 300), settings)
   check_against_model(concat([stream[..seed % stream.size], noise]), settings)
 }
 
-test "a pause at every pair of an input and an output byte" {
+test "a decoder can pause at every pair of an input and an output byte" {
   asked: Differences? = each(none, Differences { stride: 3, passes: 2 })
   settings = Settings { window_bits: 5, length_bits: 5, differences: asked }
   data = samples.repetitive(3, 200)
@@ -273,7 +277,7 @@ test "new settings drop the rest of a repeat, half a header or a failure" {
   check_decodes(edit decoder, pairs_stream, pairs, each(1, 5000))
 }
 
-test "the settings that it was made with become a wrong header, and a plain reset keeps the new" {
+test "new settings make the old ones a wrong header, and a plain reset keeps the new" {
   refused = Outcome { bytes: [], ending: :wrong_header, consumed: 1 }
   var decoder = Decoder(ramp_settings)
   decoder.reset_to(pairs_settings)

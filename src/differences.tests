@@ -1,7 +1,7 @@
 import random
 import ./plain
 
-test "differences, worked by hand" {
+test "differences are the ones that were worked by hand" {
   expect of([0x10, 0, 0x13, 0, 0x16, 0, 0x19, 0, 0x1c], Differences { stride: 2 })
     == [0x10, 0, 3, 0, 3, 0, 3, 0, 3]
 
@@ -13,7 +13,7 @@ test "differences, worked by hand" {
   expect of([5, 6, 7], Differences { stride: 16, passes: 2 }) == [5, 6, 7]
 }
 
-test "they're the model's, and are undone in pieces of any size" {
+test "differences are the model's, and are undone in pieces of any size" {
   differences = Differences { stride: u8(each(1..17)), passes: each(1, 2) }
   var rng = random.new(1), recent = List.filled(differences.memory(), u8(0))
   data = rng.bytes(1001)

@@ -22,12 +22,12 @@ test "each match is real, and as long as any" (seed: u16, window_bits: format.Wi
   check_matches(samples.repetitive(seed, 600), 1 << Int(window_bits))
 }
 
-test "and stays so as each window slides" {
+test "each match is real, and as long as any, as each window slides" {
   window_size = 1 << each(4..16)
   check_matches(samples.at_window_edge(1, 2 * window_size + 1000, window_size), window_size)
 }
 
-test "every string of ten bits, in a window of four" {
+test "the longest matches are found in every string of ten bits, in a window of four" {
   for bits in 0..1 << 10 {
     check_matches(List.filled_by(10, i => u8((bits >> i) & 1)), 4)
   }
@@ -49,7 +49,7 @@ test "the longest and farthest matches are found on both sides of a block's edge
   }
 }
 
-test "so are the matches in irregular data, against every distance" {
+test "the longest matches in irregular data are found on both sides of a block's edge" {
   set_time_limit(120s)
   window_size = each(16, 1024, largest_window)
 

@@ -15,7 +15,7 @@ test "no stream whose decoder fits is smaller than the tuner's" (seed: u16, limi
   }
 }
 
-test "nor with differences, where the first of the best is picked" {
+test "with differences, the tuner picks the first of the best settings that fit" {
   (stride, limit) = (each(1, 3, 16), each(56, 57, 75, 300))
   sample = List.filled_by(150, at => u8.wrap(at / stride * (at / stride + at % stride)))
   trials = all_settings.filter(settings => settings.decoder_memory() <= limit).map(settings => {
@@ -34,7 +34,7 @@ test "each trial has its stream's real size, in any order" (seed: u16, candidate
     == candidates.map(settings => Size(encoder.encode(sample, settings).size))
 }
 
-test "a limit is met to the byte" {
+test "a memory limit is met to the byte" {
   // Only a window of 256 bytes or more can see that these rows repeat.
   var rng = random.new(1)
   row = rng.bytes(256)
@@ -53,7 +53,7 @@ test "a tie goes to less memory, and then to the earlier candidate" {
     == Tuning { settings: candidates[1], memory: 72, encoded_size: 2 }
 }
 
-test "so does a tie between other differences, or another window" {
+test "a tie between other differences, or another window, goes to the earlier candidate" {
   // Each takes 88 bytes, and packs nothing into 3.
   tied = [
     Settings { window_bits: 5, differences: Differences { stride: 16 } },
