@@ -147,23 +147,6 @@ test "a finished decoder consumes nothing more" {
     == Progress { status: :finished, consumed: 0, produced: 0 }
 }
 
-test "a reset at any point leaves nothing of the last stream" (seed: u16, room: u8) {
-  stream = encoder.encode(samples.repetitive(seed, 200), Settings {})
-  var decoder = Decoder(), output = [u8(0); 256]
-  _ = decoder.decode(stream, edit output[..room])
-
-  // This stream starts with a match, which must not reach the old window.
-  decoder.reset()
-  expect decoder.decode([0x48, 0b0100_1, 0], edit output) fails Damaged {
-    damage: :bad_distance,
-    produced: 0,
-    ..,
-  }
-
-  decoder.reset()
-  expect decode_in_pieces(edit decoder, stream, 7, 7) == plain.decode(stream, Settings {})
-}
-
 test "a table comes back a byte at a time, and into an output of exactly its size" {
   var decoder = Decoder(ramp_settings), output = [u8(0); 9]
   expect decode_in_pieces(edit decoder, ramp_stream, 1, 1)
@@ -223,12 +206,27 @@ test "a header is refused at the first byte that differs" {
   check_wrong_header(Settings {}, ramp_stream, 1)
 }
 
-test "a reset at any point leaves no sums behind" (seed: u16, settings: Settings, room: u8) {
+test "a reset at any point leaves no window or sums behind" (seed: u16, other: Settings, room: u8) {
+  settings = each(Settings {}, other)
   stream = encoder.encode(samples.repetitive(seed, 200), settings)
+  expected = plain.decode(stream, settings)
   var decoder = Decoder(settings), output = [u8(0); 256]
-  _ = decoder.decode(stream.first_items(seed % 256), edit output[..room])
+  _ = decoder.decode(stream.first_items(each(stream.size, seed % 256)), edit output[..room])
   decoder.reset()
-  expect decode_in_pieces(edit decoder, stream, 7, 7) == plain.decode(stream, settings)
+
+  var twin = copy decoder
+  expect decode_in_pieces(edit twin, stream, 7, 7) == expected
+
+  // This stream starts with a match, which must not reach the old window.
+  header_size = if settings.differences is none { 1 } else { 2 }
+  expect decoder.decode(stream[..header_size] + hex("03 00 00"), edit output) fails Damaged {
+    damage: :bad_distance,
+    produced: 0,
+    ..,
+  }
+
+  decoder.reset()
+  expect decode_in_pieces(edit decoder, stream, 7, 7) == expected
 }
 
 test "a cut stream asks for more input, and can finish if other bytes follow the cut" {
@@ -335,15 +333,18 @@ test "a reset that's refused leaves the stream where it was" {
 // A stream that's decoded for some calls, and then dropped. It may have a flipped bit.
 data Turn { settings: Settings, seed: u16, is_damaged: Bool, calls: u8 }
 
-// Returns how a call ended, and all of its output, since even the scratch space mustn't differ.
-fn one_call(edit decoder: Decoder, input: [u8], room: Size) -> (Progress, Damage?, List<u8>) {
+// All that one call gives. That includes its whole output, since even scratch space mustn't differ.
+data Call { ending: CallEnding, consumed: Size, produced: Size, output: List<u8> }
+
+type CallEnding = returned(Status) | failed(Damage)
+
+fn one_call(edit decoder: Decoder, input: [u8], room: Size) -> Call {
   var output = List.filled(room, u8(0xaa))
-  progress = decoder.decode(input, edit output) catch e {
-    stopped = Progress { status: :finished, consumed: e.consumed, produced: e.produced }
-    return (stopped, e.damage, output)
+  Progress { status, consumed, produced } = decoder.decode(input, edit output) catch e {
+    return Call { ending: :failed(e.damage), consumed: e.consumed, produced: e.produced, output }
   }
 
-  (progress, none, output)
+  Call { ending: :returned(status), consumed, produced, output }
 }
 
 test "after any earlier streams, each call goes as a new decoder's does" (turns: List<Turn>) {
@@ -359,7 +360,7 @@ test "after any earlier streams, each call goes as a new decoder's does" (turns:
       (input, room) = (stream[consumed..].first_items(rng.below(most + 1)), rng.below(most + 1))
       expected = one_call(edit fresh, input, room)
       expect one_call(edit used, input, room) == expected
-      consumed += expected.0.consumed
+      consumed += expected.consumed
     }
   }
 }
