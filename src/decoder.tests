@@ -38,6 +38,13 @@ fn decode_in_pieces(
   }
 }
 
+fn check_decodes(edit decoder: Decoder, stream: [u8], data: [u8], piece_size: Int) {
+  expect decode_in_pieces(edit decoder, stream, piece_size, piece_size)
+    == Outcome { bytes: data, ending: :finished, consumed: stream.size }
+}
+
+// Pieces and pauses
+
 fn check_against_model(stream: [u8], settings: Settings) {
   expected = plain.decode(stream, settings)
   for most_input in piece_sizes {
@@ -102,15 +109,54 @@ test "a decoder can pause at every pair of an input and an output byte" {
   }
 }
 
-test "a stream that's cut short anywhere never finishes" (seed: u16, settings: Settings) {
-  data = samples.repetitive(seed, 200)
-  stream = encoder.encode(data, settings)
-  for size in 0..stream.size {
-    var decoder = Decoder(settings), output = [u8(0); 200]
-    progress = decoder.decode(stream[..size], edit output)
-    expect progress.status == :needs_input and data.starts_with(output[..progress.produced])
+test "a table comes back a byte at a time, and into an output of exactly its size" {
+  var decoder = Decoder(ramp_settings), output = [u8(0); 9]
+  expect decode_in_pieces(edit decoder, ramp_stream, 1, 1)
+    == Outcome { bytes: ramp, ending: :finished, consumed: 8 }
+
+  decoder.reset()
+  expect decoder.decode(ramp_stream, edit output)
+    == Progress { status: :finished, consumed: 8, produced: 9 }
+  expect output == ramp
+}
+
+test "a finished decoder consumes nothing more" {
+  stream = encoder.encode("abc", Settings {})
+  var decoder = Decoder(), output = [u8(0); 64]
+  expect decoder.decode(stream, edit output).status == :finished
+  expect decoder.decode([u8(0); 64], edit output)
+    == Progress { status: :finished, consumed: 0, produced: 0 }
+}
+
+// Headers
+
+fn check_wrong_header(settings: Settings, stream: [u8], consumed: Size) {
+  for piece_size in [1, 50] {
+    var decoder = Decoder(settings), output = [u8(0); 64]
+    expect decode_in_pieces(edit decoder, stream, piece_size, 50)
+      == Outcome { bytes: [], ending: :wrong_header, consumed }
+
+    // Even a good stream is refused until a reset.
+    good = encoder.encode(ramp, settings)
+    expect decoder.decode(good, edit output) fails Damaged {
+      damage: :wrong_header,
+      consumed: 0,
+      ..,
+    }
+
+    decoder.reset()
+    expect decode_in_pieces(edit decoder, good, piece_size, 50).bytes == ramp
   }
 }
+
+test "a header is refused at the first byte that differs" {
+  check_wrong_header(ramp_settings, hex("48 01"), 1)
+  check_wrong_header(ramp_settings, hex("12 48 01"), 1)
+  check_wrong_header(ramp_settings, hex("11 47 01"), 2)
+  check_wrong_header(Settings {}, ramp_stream, 1)
+}
+
+// Damage
 
 fn decode_once(stream: [u8]) -> Progress {
   var decoder = Decoder(), output = [u8(0); 64]
@@ -139,23 +185,27 @@ test "each kind of damage is named, with the progress before it" {
   }
 }
 
-test "a finished decoder consumes nothing more" {
-  stream = encoder.encode("abc", Settings {})
-  var decoder = Decoder(), output = [u8(0); 64]
-  expect decoder.decode(stream, edit output).status == :finished
-  expect decoder.decode([u8(0); 64], edit output)
-    == Progress { status: :finished, consumed: 0, produced: 0 }
+test "the bytes before damage are the table's own" {
+  var decoder = Decoder(ramp_settings), output = [u8(0); 64]
+  expect decoder.decode(hex("11 48 20 00 18 58 01 81"), edit output) fails Damaged {
+    damage: :bad_padding,
+    consumed: 8,
+    produced: 9,
+  }
+
+  expect output[..9] == ramp
 }
 
-test "a table comes back a byte at a time, and into an output of exactly its size" {
-  var decoder = Decoder(ramp_settings), output = [u8(0); 9]
-  expect decode_in_pieces(edit decoder, ramp_stream, 1, 1)
-    == Outcome { bytes: ramp, ending: :finished, consumed: 8 }
+// Cut streams
 
-  decoder.reset()
-  expect decoder.decode(ramp_stream, edit output)
-    == Progress { status: :finished, consumed: 8, produced: 9 }
-  expect output == ramp
+test "a stream that's cut short anywhere never finishes" (seed: u16, settings: Settings) {
+  data = samples.repetitive(seed, 200)
+  stream = encoder.encode(data, settings)
+  for size in 0..stream.size {
+    var decoder = Decoder(settings), output = [u8(0); 200]
+    progress = decoder.decode(stream[..size], edit output)
+    expect progress.status == :needs_input and data.starts_with(output[..progress.produced])
+  }
 }
 
 test "a table that's cut short gives its own bytes, and a reset forgets them" {
@@ -169,42 +219,19 @@ test "a table that's cut short gives its own bytes, and a reset forgets them" {
   expect output == hex("F8 07 FB 07 FE 07 01 07 04 07 07")
 }
 
-test "the bytes before damage are the table's own" {
-  var decoder = Decoder(ramp_settings), output = [u8(0); 64]
-  expect decoder.decode(hex("11 48 20 00 18 58 01 81"), edit output) fails Damaged {
-    damage: :bad_padding,
-    consumed: 8,
-    produced: 9,
-  }
+test "a cut stream asks for more input, and can finish if other bytes follow the cut" {
+  var decoder = Decoder(ramp_settings)
+  cut = ramp_stream[..7]
+  expect decode_in_pieces(edit decoder, cut, 1, 50)
+    == Outcome { bytes: ramp, ending: :truncated, consumed: 7 }
 
-  expect output[..9] == ramp
+  // There's no checksum, so the next stream's bytes pass as a literal and an end marker.
+  decoder.reset()
+  expect decode_in_pieces(edit decoder, concat([cut, pairs_stream]), each(1, 50), 50)
+    == Outcome { bytes: ramp + hex("22"), ending: :finished, consumed: 9 }
 }
 
-fn check_wrong_header(settings: Settings, stream: [u8], consumed: Size) {
-  for piece_size in [1, 50] {
-    var decoder = Decoder(settings), output = [u8(0); 64]
-    expect decode_in_pieces(edit decoder, stream, piece_size, 50)
-      == Outcome { bytes: [], ending: :wrong_header, consumed }
-
-    // Even a good stream is refused until a reset.
-    good = encoder.encode(ramp, settings)
-    expect decoder.decode(good, edit output) fails Damaged {
-      damage: :wrong_header,
-      consumed: 0,
-      ..,
-    }
-
-    decoder.reset()
-    expect decode_in_pieces(edit decoder, good, piece_size, 50).bytes == ramp
-  }
-}
-
-test "a header is refused at the first byte that differs" {
-  check_wrong_header(ramp_settings, hex("48 01"), 1)
-  check_wrong_header(ramp_settings, hex("12 48 01"), 1)
-  check_wrong_header(ramp_settings, hex("11 47 01"), 2)
-  check_wrong_header(Settings {}, ramp_stream, 1)
-}
+// Resets
 
 test "a reset at any point leaves no window or sums behind" (seed: u16, other: Settings, room: u8) {
   settings = each(Settings {}, other)
@@ -227,23 +254,6 @@ test "a reset at any point leaves no window or sums behind" (seed: u16, other: S
 
   decoder.reset()
   expect decode_in_pieces(edit decoder, stream, 7, 7) == expected
-}
-
-test "a cut stream asks for more input, and can finish if other bytes follow the cut" {
-  var decoder = Decoder(ramp_settings)
-  cut = ramp_stream[..7]
-  expect decode_in_pieces(edit decoder, cut, 1, 50)
-    == Outcome { bytes: ramp, ending: :truncated, consumed: 7 }
-
-  // There's no checksum, so the next stream's bytes pass as a literal and an end marker.
-  decoder.reset()
-  expect decode_in_pieces(edit decoder, concat([cut, pairs_stream]), each(1, 50), 50)
-    == Outcome { bytes: ramp + hex("22"), ending: :finished, consumed: 9 }
-}
-
-fn check_decodes(edit decoder: Decoder, stream: [u8], data: [u8], piece_size: Int) {
-  expect decode_in_pieces(edit decoder, stream, piece_size, piece_size)
-    == Outcome { bytes: data, ending: :finished, consumed: stream.size }
 }
 
 test "one decoder takes other settings, and goes back to its own" {
@@ -302,34 +312,6 @@ test "the old window isn't taken for the new sums" {
   check_decodes(edit decoder, hex("F2 44 0A 18 38 08"), hex("05 06 07"), 50)
 }
 
-test "settings fit by their whole memory, and not a byte more" {
-  // These take 88 bytes, of which the window is only 16.
-  var decoder =
-    Decoder(Settings { window_bits: 4, differences: Differences { stride: 16, passes: 2 } })
-  exact = Settings { window_bits: 5, differences: Differences { stride: 16 } }
-  decoder.reset_to(pairs_settings)
-  decoder.reset_to(exact)
-  data = samples.repetitive(1, 500)
-  check_decodes(edit decoder, encoder.encode(data, exact), data, 7)
-
-  decoder = Decoder(Settings {})
-  expect decoder.reset_to(Settings {
-    differences: Differences { stride: 1 },
-  }) fails TooLittleMemory { needed: 297, available: 296 }
-}
-
-test "a reset that's refused leaves the stream where it was" {
-  var decoder = Decoder(ramp_settings), output = [u8(0); 9]
-  first = decoder.decode(ramp_stream, edit output[..5])
-  expect decoder.reset_to(Settings { window_bits: 9 }) fails TooLittleMemory {
-    needed: 552,
-    available: 298,
-  }
-
-  expect decoder.decode(ramp_stream[first.consumed..], edit output[5..]).status == :finished
-  expect output == ramp
-}
-
 // A stream that's decoded for some calls, and then dropped. It may have a flipped bit.
 data Turn { settings: Settings, seed: u16, is_damaged: Bool, calls: u8 }
 
@@ -363,4 +345,34 @@ test "after any earlier streams, each call goes as a new decoder's does" (turns:
       consumed += expected.consumed
     }
   }
+}
+
+// Resets that need too much memory
+
+test "settings fit by their whole memory, and not a byte more" {
+  // These take 88 bytes, of which the window is only 16.
+  var decoder =
+    Decoder(Settings { window_bits: 4, differences: Differences { stride: 16, passes: 2 } })
+  exact = Settings { window_bits: 5, differences: Differences { stride: 16 } }
+  decoder.reset_to(pairs_settings)
+  decoder.reset_to(exact)
+  data = samples.repetitive(1, 500)
+  check_decodes(edit decoder, encoder.encode(data, exact), data, 7)
+
+  decoder = Decoder(Settings {})
+  expect decoder.reset_to(Settings {
+    differences: Differences { stride: 1 },
+  }) fails TooLittleMemory { needed: 297, available: 296 }
+}
+
+test "a reset that's refused leaves the stream where it was" {
+  var decoder = Decoder(ramp_settings), output = [u8(0); 9]
+  first = decoder.decode(ramp_stream, edit output[..5])
+  expect decoder.reset_to(Settings { window_bits: 9 }) fails TooLittleMemory {
+    needed: 552,
+    available: 298,
+  }
+
+  expect decoder.decode(ramp_stream[first.consumed..], edit output[5..]).status == :finished
+  expect output == ramp
 }
