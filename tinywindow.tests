@@ -1,5 +1,10 @@
 import ./src/samples { hex, pairs_stream, ramp, ramp_stream }
 
+fn decode_failure(stream: [u8]) -> Text? {
+  _ = decode(stream) catch e { return "{e}" }
+  none
+}
+
 // Round trips
 
 test "decoding undoes encoding" (data: List<u8>, settings: Settings) {
@@ -27,7 +32,36 @@ test "streams with differences are the ones that were worked by hand" {
   check_stream(hex("05 06 07"), 16, 2, hex("F2 48 0A 18 38 08"))
 }
 
-// Damage and headers
+test "the largest settings have the largest sizes, and encode no data in four bytes" {
+  settings = Settings {
+    window_bits: 15,
+    length_bits: 8,
+    differences: Differences { stride: 16, passes: 2 },
+  }
+
+  expect (settings.window_size(), settings.min_length(), settings.max_length()) == (32_768, 3, 257)
+  expect settings.decoder_memory() == 32_840
+  expect encode([], settings) == hex("F2 8F 01 00")
+  expect decode(hex("F2 8F 01 00"), max_bytes: 0) == []
+  expect decode(hex("F2 8F 01"), max_bytes: 0) fails :truncated
+  expect decode(hex("F2 8F 01 80"), max_bytes: 0) fails :damaged(:bad_padding, 3)
+}
+
+// Headers
+
+test "a failure in a two-byte header says which byte" {
+  expect decode(hex("11")) fails :truncated
+  expect decode(hex("11 11 48 01")) fails :damaged(:wrong_header, 1)
+  expect decode(hex("13 48 01")) fails :damaged(:wrong_header, 0)
+}
+
+test "a stream that starts with 0 has no settings, and is a wrong header at byte 0" {
+  expect settings_of(hex("00 48 01")) is none
+  expect decode_failure(hex("00 48 01"))
+    == "the stream's header doesn't give the expected settings (found at byte 0)"
+}
+
+// Damage
 
 test "a failure says what's wrong, and where" {
   stream = encode("abcabcabc")
@@ -38,10 +72,9 @@ test "a failure says what's wrong, and where" {
   expect decode([0x48, 0b0100_1, 0]) fails :damaged(:bad_distance, 2)
 }
 
-test "a failure in a two-byte header says which byte" {
-  expect decode(hex("11")) fails :truncated
-  expect decode(hex("11 11 48 01")) fails :damaged(:wrong_header, 1)
-  expect decode(hex("13 48 01")) fails :damaged(:wrong_header, 0)
+test "a match before any data fails, and says where" {
+  expect decode_failure(hex("44 03 02"))
+    == "a match reaches back before the start of the data (found at byte 2)"
 }
 
 test "a failure reads as a sentence" {
@@ -139,6 +172,22 @@ test "the gamma table tunes to two passes, for limits of 1,100 and 300 bytes" {
 test "the gamma table tunes to 74 bytes of memory for README.md's hard budget of 300" {
   expect tune(gamma_table(), 300 * 100 / 140)
     == Tuning { settings: gamma_settings(5, passes: 1), memory: 74, encoded_size: 1141 }
+}
+
+test "no data tunes to the smallest decoder, if that just fits" {
+  settings = Settings { window_bits: 4, length_bits: 1 }
+  expect tune([], 56) == Tuning { settings, memory: 56, encoded_size: 2 }
+}
+
+fn tune_failure(memory_limit: Int, candidates: [Settings]) -> Text? {
+  _ = tune([], memory_limit, candidates) catch e { return "{e}" }
+  none
+}
+
+test "the tuner's failures read as sentences" {
+  expect tune_failure(55, all_settings)
+    == "no settings fit the memory limit, since the smallest decoder takes 56 bytes"
+  expect tune_failure(56, []) == "there are no settings to try"
 }
 
 // Several tables

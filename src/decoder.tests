@@ -120,6 +120,37 @@ test "a table comes back a byte at a time, and into an output of exactly its siz
   expect output == ramp
 }
 
+test "a decoder with no room reads as far as its first literal, and goes on from there" {
+  var decoder = Decoder(ramp_settings), output = [u8(0); 9]
+  expect decoder.decode([], edit output[..0])
+    == Progress { status: :needs_input, consumed: 0, produced: 0 }
+  expect decoder.decode(ramp_stream, edit output[..0])
+    == Progress { status: :needs_output, consumed: 4, produced: 0 }
+  expect decoder.decode(ramp_stream[4..], edit output)
+    == Progress { status: :finished, consumed: 4, produced: 9 }
+  expect output == ramp
+}
+
+fn check_ramp_ends(edit decoder: Decoder) {
+  var output = [u8(0); 9]
+  expect decoder.decode(ramp_stream[7..], edit output)
+    == Progress { status: :finished, consumed: 1, produced: 4 }
+  expect output[..4] == hex("00 19 00 1C")
+}
+
+test "a copy of a paused decoder goes on from there, whatever the original does next" {
+  var original = Decoder(ramp_settings), output = [u8(0); 5]
+  expect original.decode(ramp_stream, edit output)
+    == Progress { status: :needs_output, consumed: 7, produced: 5 }
+  expect output == hex("10 00 13 00 16")
+
+  var twin = copy original
+  check_ramp_ends(edit original)
+  original.reset_to(pairs_settings)
+  check_decodes(edit original, pairs_stream, pairs, 50)
+  check_ramp_ends(edit twin)
+}
+
 test "a finished decoder consumes nothing more" {
   stream = encoder.encode("abc", Settings {})
   var decoder = Decoder(), output = [u8(0); 64]
@@ -154,6 +185,15 @@ test "a header is refused at the first byte that differs" {
   check_wrong_header(ramp_settings, hex("12 48 01"), 1)
   check_wrong_header(ramp_settings, hex("11 47 01"), 2)
   check_wrong_header(Settings {}, ramp_stream, 1)
+}
+
+test "a header that starts with 0 is wrong, with or without differences" {
+  var decoder = Decoder(each(Settings {}, ramp_settings)), output = [u8(0); 9]
+  expect decoder.decode(hex("00 48 01"), edit output) fails Damaged {
+    damage: :wrong_header,
+    consumed: 1,
+    produced: 0,
+  }
 }
 
 // Damage
@@ -375,4 +415,19 @@ test "a reset that's refused leaves the stream where it was" {
 
   expect decoder.decode(ramp_stream[first.consumed..], edit output[5..]).status == :finished
   expect output == ramp
+}
+
+test "a reset that's refused leaves a failed stream failed" {
+  var decoder = Decoder(ramp_settings), output = [u8(0); 9]
+  expect decoder.decode(hex("00 48 01"), edit output) fails Damaged { damage: :wrong_header, .. }
+  expect decoder.reset_to(Settings { window_bits: 9 }) fails TooLittleMemory {
+    needed: 552,
+    available: 298,
+  }
+
+  expect decoder.decode(ramp_stream, edit output) fails Damaged {
+    damage: :wrong_header,
+    consumed: 0,
+    produced: 0,
+  }
 }
