@@ -10,7 +10,7 @@ part proofs/decoder, proofs/pending, proofs/window
 
 import cursor/low_bits as bit_stream
 import ./differences
-import ./format { Damage, Differences, Settings, Widths, header_bits, literal_bits }
+import ./format { Damage, Differences, Distance, Settings, Widths, header_bits, literal_bits }
 import ./meaning { is_boundary, outcome, repeats, token_at, token_end }
 
 // The fast path reads up to six literals from one word. These are the bits that start them, and the
@@ -70,12 +70,12 @@ pub spec fn Decoder.settings(self) -> Settings {
 }
 
 // The decoder_memory() of the settings that it was made with.
-pub spec fn Decoder.memory(self) -> Int { format.decoder_state_size + @machine.memory.size }
+pub spec fn Decoder.memory(self) -> Int { format.decoder_state_size + @machine.block.size }
 
 // Everything that's kept between calls. The fields are in order of size, so that there's no padding
 // between them, and Settings.decoder_memory has to change if their total does.
 type Machine {
-  memory: List<u8>,      // The window, the recent sums that undo any differences, and any spare.
+  block: List<u8>,       // The window, the recent sums that undo any differences, and any spare.
   pending: u32 = 0,      // Input that's been consumed but not yet decoded, lowest bit first.
   window_next: u16 = 0,  // Where the window's next byte goes.
   match_distance: Distance = 1,
@@ -86,7 +86,8 @@ type Machine {
   first_byte: u8,  // The byte that stands for the differences, or 0 if there are none.
   history: ProofOnly<History> = proof_only(History {}),  // This takes one byte.
 }
-  where memory.size >= widths.window_size() + (format.from_first_byte(first_byte)?.memory() else 0)
+  where block.size
+      >= widths.window_size() + (format.from_first_byte(first_byte)?.sums_size() else 0)
     and window_next < widths.window_size()
     and match_distance <= widths.window_size()
 
@@ -112,7 +113,6 @@ inline fn Machine.is_past_first_byte(self) -> Bool { Int(@stage) >= Int(Stage.he
 
 inline fn Machine.is_past_header(self) -> Bool { Int(@stage) > Int(Stage.header) }
 
-type Distance = u16 where it >= 1
 type Token = literal(u8) | repeat(length: u16, distance: Distance) | end
 
 // How far a call has come in its input and its output.
@@ -131,10 +131,10 @@ pub fn Decoder.new(settings: Settings = Settings {}) -> Decoder {
     and result.all_produced() == []
   claim result.memory() == settings.decoder_memory()
 
-  memory = List.filled(settings.block_size(), u8(0))
+  block = List.filled(settings.block_size(), u8(0))
   first_byte = first_byte_of(settings)
   stage = first_stage(first_byte)
-  Decoder { machine: Machine { memory, stage, widths: settings.widths(), first_byte } }
+  Decoder { machine: Machine { block, stage, widths: settings.widths(), first_byte } }
 }
 
 // Gets ready for a new stream with the settings that it has now.
@@ -164,7 +164,7 @@ pub fn Decoder.reset_to(edit self, settings: Settings) fails TooLittleMemory {
   }
 
   needed = settings.decoder_memory()
-  available = format.decoder_state_size + @machine.memory.size
+  available = format.decoder_state_size + @machine.block.size
   if needed > available { fail TooLittleMemory { needed, available } }
   @machine.reset_to(settings)
 }
@@ -314,7 +314,7 @@ inline fn Machine.undo(edit self, edit piece: [u8], earlier: ProofOnly<List<u8>>
     == meaning.data_of(earlier, @differences()) + piece
 
   if @differences() is some(asked) {
-    differences.undo(edit piece, edit @memory[@window_size()..], asked, earlier)
+    differences.undo(edit piece, edit @block[@window_size()..], asked, earlier)
   }
 }
 
@@ -382,12 +382,12 @@ inline fn Machine.end_call(edit self, input: [u8], output: [u8], at: Cursor) {
 fn Machine.reset(edit self) {
   (@pending, @pending_bits, @stage) = (0, 0, first_stage(@first_byte))
   (@window_next, @match_left) = (0, 0)
-  if @differences() is some(asked) { @memory[@window_size()..][..asked.memory()].fill(0) }
+  if @differences() is some(asked) { @block[@window_size()..][..asked.sums_size()].fill(0) }
   @history = proof_only(History {})
 }
 
 fn Machine.reset_to(edit self, settings: Settings) {
-  require settings.block_size() <= @memory.size
+  require settings.block_size() <= @block.size
 
   // The old places in the window may be outside the new one.
   (@window_next, @match_distance) = (0, 1)
@@ -676,7 +676,7 @@ fn Machine.copy_match(self, edit output: [u8], start: Size, distance: Distance) 
 
     from = @window_index(distance - to)
     count = min(min(distance, output.size) - to, size - from)
-    output[to..to + count].copy_from(@memory[from..from + count])
+    output[to..to + count].copy_from(@block[from..from + count])
     to += count
   }
 
@@ -705,15 +705,15 @@ fn Machine.remember(edit self, written: [u8]) {
 
   size = @window_size()
   if @window_next + written.size < size {
-    @memory[@window_next..@window_next + written.size].copy_from(written)
+    @block[@window_next..@window_next + written.size].copy_from(written)
     @window_next += u16(written.size)
     return
   }
 
   kept = written.last_items(size)
   before_wrap = size - @window_next
-  @memory[@window_next..size].copy_from(kept[..before_wrap])
+  @block[@window_next..size].copy_from(kept[..before_wrap])
   @window_next = u16(kept.size - before_wrap)
-  @memory[..@window_next].copy_from(kept[before_wrap..])
+  @block[..@window_next].copy_from(kept[before_wrap..])
   @stage = :wrapped
 }

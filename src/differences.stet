@@ -27,7 +27,7 @@ pub fn undo(
   differences: Differences,
   earlier: ProofOnly<List<u8>>,
 ) {
-  require recent.size >= differences.memory()
+  require recent.size >= differences.sums_size()
   proved require has_recent_sums(recent, earlier, differences)
   claim has_recent_sums(recent, earlier + old piece, differences)
   claim meaning.data_of(earlier + old piece, differences)

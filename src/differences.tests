@@ -15,7 +15,7 @@ test "differences are the ones that were worked by hand" {
 
 test "differences are the model's, and are undone in pieces of any size" {
   differences = Differences { stride: u8(each(1..17)), passes: each(1, 2) }
-  var rng = random.new(1), recent = List.filled(differences.memory(), u8(0))
+  var rng = random.new(1), recent = List.filled(differences.sums_size(), u8(0))
   data = rng.bytes(1001)
   var bytes = of(data, differences), at = 0
   expect bytes == plain.differences(data, differences.stride, differences.passes)

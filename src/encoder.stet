@@ -7,7 +7,7 @@ part proofs/shortest, proofs/writer
 
 import cursor/low_bits { bit_at }
 import ./differences
-import ./format { Settings, Widths, header_bits, literal_bits }
+import ./format { Distance, Settings, Widths, header_bits, literal_bits }
 import ./matches { Finder, Match, are_longest }
 import ./meaning { have_same_bits, repeats }
 
@@ -157,7 +157,7 @@ fn cheapest_plan(found: [Match], widths: Widths, data: ProofOnly<List<u8>>) -> P
   Plan { uses_match, stream_size: (header_bits + cost + format.end_bits(widths)).ceil_div(8) }
 }
 
-fn match_token(length: Size, distance: matches.Distance, widths: Widths) -> u64 {
+fn match_token(length: Size, distance: Distance, widths: Widths) -> u64 {
   require widths.min_length() <= length <= widths.max_length()
   proved require distance <= widths.window_size()
   claim is_match_token(result, length, distance, widths)

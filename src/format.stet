@@ -30,12 +30,15 @@ pub type LengthBits = u8 where 1 <= it <= 8
 pub type Stride = u8 where 1 <= it <= 16
 pub type Passes = u8 where 1 <= it <= 2
 
+// How far back a match starts.
+pub type Distance = u16 where it >= 1
+
 // A pass replaces each byte with itself minus the one that's `stride` before it, modulo 256. Bytes
 // before the start count as 0. For a table of numbers, the stride is the size of one entry.
 pub data Differences { stride: Stride, passes: Passes = 1 }
 
-// The bytes that a decoder keeps in order to undo them.
-internal fn Differences.memory(self) -> Size { Int(@stride) * @passes }
+// The bytes of recent sums that a decoder keeps in order to undo them.
+internal fn Differences.sums_size(self) -> Size { Int(@stride) * @passes }
 
 // The widths of a match's two fields. Wider ones reach farther and repeat more, but make every
 // match cost more. With `differences`, those are packed in place of the data, which suits a table
@@ -62,7 +65,9 @@ pub fn Settings.decoder_memory(self) -> Size {
 }
 
 // The part of that which is on the heap: the window, and then the recent sums.
-internal fn Settings.block_size(self) -> Size { @window_size() + (@differences?.memory() else 0) }
+internal fn Settings.block_size(self) -> Size {
+  @window_size() + (@differences?.sums_size() else 0)
+}
 
 // The shortest match, which is the shortest that takes fewer bits than its bytes would as literals.
 pub fn Settings.min_length(self) -> Size {
@@ -78,7 +83,8 @@ pub fn Settings.max_length(self) -> Size {
   @widths().max_length()
 }
 
-// The part of the settings that shapes the tokens.
+// The part of the settings that shapes the tokens. The sizes below are worked out only here.
+// Settings passes three of them on to users, and its claims about those hold for any Widths.
 pub data Widths { window_bits: WindowBits, length_bits: LengthBits }
 
 internal fn Settings.widths(self) -> Widths {
@@ -87,17 +93,9 @@ internal fn Settings.widths(self) -> Widths {
 
 pub fn Widths.window_size(self) -> Size { 1 << Int(@window_bits) }
 
-pub fn Widths.min_length(self) -> Size {
-  claim (result - 1) * literal_bits <= match_bits(self) < result * literal_bits
+pub fn Widths.min_length(self) -> Size { match_bits(self) / literal_bits + 1 }
 
-  match_bits(self) / literal_bits + 1
-}
-
-pub fn Widths.max_length(self) -> Size {
-  claim @min_length() <= result <= longest_match
-
-  @min_length() + (1 << Int(@length_bits)) - 2
-}
+pub fn Widths.max_length(self) -> Size { @min_length() + (1 << Int(@length_bits)) - 2 }
 
 pub fn match_bits(widths: Widths) -> Size { end_bits(widths) + Int(widths.window_bits) }
 

@@ -6,7 +6,7 @@
 
 part proofs/matches
 
-import ./format { largest_window, longest_match }
+import ./format { Distance, largest_window, longest_match }
 import ./meaning { repeats }
 import ./rank_set { RankSet }
 import ./suffixes
@@ -17,8 +17,6 @@ const block_size = rank_set.capacity - largest_window - longest_match
 
 // A length of 0 means that nothing in the window matches.
 pub data Match { length: u16 = 0, distance: Distance = 1 }
-
-pub type Distance = u16 where it >= 1
 
 // Whether the `length` bytes at `at` repeat some that start in the window before them.
 pub spec fn can_repeat(data: [u8], at: Int, length: Int, window_size: Int) -> Bool {

@@ -74,7 +74,7 @@ spec fn Machine.is_between_calls(self) -> Bool {
   @has_decoded(@history.consumed, @history.consumed.size, @history.produced)
 }
 
-spec fn Machine.recent_sums(self) -> [u8] { @memory[@window_size()..] }
+spec fn Machine.recent_sums(self) -> [u8] { @block[@window_size()..] }
 
 // Whether the header's first byte has been dealt with as the stage says, and the recent sums are
 // those of the differences so far.

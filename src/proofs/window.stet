@@ -5,7 +5,7 @@ part of decoder
 // The byte that came `back` bytes before this call's output.
 spec fn Machine.recalled(self, back: Int) -> u8 {
   at = @window_next - back
-  byte_or_zero(@memory, if at >= 0 { at } else { at + @window_size() })
+  byte_or_zero(@block, if at >= 0 { at } else { at + @window_size() })
 }
 
 // The byte that came `distance` before output[at], which may be from an earlier call.
