@@ -10,6 +10,7 @@ import system
 import ./src/decoder
 import ./src/encoder
 import ./src/format
+import ./src/header
 import ./src/meaning
 import ./src/tuner
 
@@ -100,7 +101,7 @@ pub fn settings_of(stream: [u8]) -> Settings? {
   // The claims on `decode` call this too, so it's held to the format's own header.
   claim every settings: Settings { (result == settings) == meaning.has_header(stream, settings) }
 
-  format.settings_of(stream)
+  header.parse(stream) catch _ { none }
 }
 
 pub type DecodeError =
@@ -147,7 +148,14 @@ pub fn decode(stream: [u8], max_bytes: Size = system.default_decode_limit) -> Li
     }
   }
 
-  var state = Decoder(settings_of(stream) else fail header_error(stream))
+  settings = header.parse(stream) catch e {
+    match e {
+      :truncated => fail :truncated
+      :wrong_byte(offset) => fail :damaged(:wrong_header, offset)
+    }
+  }
+
+  var state = Decoder(settings)
   var data = List<u8>(), buffer = [u8(0); 16_384], consumed = 0
   loop {
     invariant state.settings() == settings_of(stream) and 0 <= consumed <= stream.size
@@ -171,11 +179,4 @@ pub fn decode(stream: [u8], max_bytes: Size = system.default_decode_limit) -> Li
 
   if consumed < stream.size { fail :trailing_bytes(consumed) }
   data
-}
-
-// What's wrong with a stream that has no settings.
-fn header_error(stream: [u8]) -> DecodeError {
-  first = stream.first() else return :truncated
-  if format.from_first_byte(first) is none { return :damaged(:wrong_header, 0) }
-  if stream.size == 1 { :truncated } else { :damaged(:wrong_header, 1) }
 }

@@ -10,7 +10,8 @@ part proofs/decoder, proofs/pending, proofs/window
 
 import cursor/low_bits as bit_stream
 import ./differences
-import ./format { Damage, Differences, Distance, Settings, Widths, header_bits, literal_bits }
+import ./format { Damage, Differences, Distance, Settings, Widths, literal_bits }
+import ./header { no_differences, widths_byte_bits }
 import ./meaning { is_boundary, outcome, repeats, token_at, token_end }
 
 // The fast path reads up to six literals from one word. These are the bits that start them, and the
@@ -83,35 +84,35 @@ type Machine {
   pending_bits: u8 = 0,
   stage: Stage,
   widths: Widths,
-  first_byte: u8,  // The byte that stands for the differences, or 0 if there are none.
+  differences_byte: u8,                                  // As in the header, or no_differences.
   history: ProofOnly<History> = proof_only(History {}),  // This takes one byte.
 }
   where block.size
-      >= widths.window_size() + (format.from_first_byte(first_byte)?.sums_size() else 0)
+      >= widths.window_size() + (header.from_differences_byte(differences_byte)?.sums_size() else 0)
     and window_next < widths.window_size()
     and match_distance <= widths.window_size()
 
 inline fn Machine.window_size(self) -> Size { @widths.window_size() }
 
-inline fn Machine.differences(self) -> Differences? { format.from_first_byte(@first_byte) }
+inline fn Machine.differences(self) -> Differences? {
+  header.from_differences_byte(@differences_byte)
+}
 
 // How far the stream has come, in order. This is one field so that it takes one byte.
 type Stage =
-  | first_byte  // The first byte of a two-byte header is next.
-  | refused     // That byte was wrong.
-  | header      // The ordinary header is next.
-  | filling     // Tokens are next, and the window isn't full yet.
-  | wrapped     // The window has been filled, and window_next has started over.
+  | differences_byte  // The differences byte is next.
+  | refused           // That byte was wrong.
+  | widths_byte       // The widths byte is next.
+  | filling           // Tokens are next, and the window isn't full yet.
+  | wrapped           // The window has been filled, and window_next has started over.
 
-fn first_byte_of(settings: Settings) -> u8 { settings.differences.map(format.to_first_byte) else 0 }
-
-fn first_stage(first_byte: u8) -> Stage {
-  if first_byte == 0 { :header } else { :first_byte }
+fn first_stage(differences_byte: u8) -> Stage {
+  if differences_byte == no_differences { :widths_byte } else { :differences_byte }
 }
 
-inline fn Machine.is_past_first_byte(self) -> Bool { Int(@stage) >= Int(Stage.header) }
+inline fn Machine.is_past_differences_byte(self) -> Bool { Int(@stage) >= Int(Stage.widths_byte) }
 
-inline fn Machine.is_past_header(self) -> Bool { Int(@stage) > Int(Stage.header) }
+inline fn Machine.is_past_header(self) -> Bool { Int(@stage) > Int(Stage.widths_byte) }
 
 type Token = literal(u8) | repeat(length: u16, distance: Distance) | end
 
@@ -132,9 +133,9 @@ pub fn Decoder.new(settings: Settings = Settings {}) -> Decoder {
   claim result.memory() == settings.decoder_memory()
 
   block = List.filled(settings.block_size(), u8(0))
-  first_byte = first_byte_of(settings)
-  stage = first_stage(first_byte)
-  Decoder { machine: Machine { block, stage, widths: settings.widths(), first_byte } }
+  differences_byte = header.to_differences_byte(settings.differences)
+  stage = first_stage(differences_byte)
+  Decoder { machine: Machine { block, stage, widths: settings.widths(), differences_byte } }
 }
 
 // Gets ready for a new stream with the settings that it has now.
@@ -214,8 +215,8 @@ pub fn Decoder.decode(edit self, input: [u8], edit output: [u8]) -> Progress fai
   }
 
   var skipped = 0
-  if not @machine.is_past_first_byte() {
-    if not @machine.read_first_byte(input) {
+  if not @machine.is_past_differences_byte() {
+    if not @machine.read_differences_byte(input) {
       return Progress { status: :needs_input, consumed: 0, produced: 0 }
     }
 
@@ -226,7 +227,7 @@ pub fn Decoder.decode(edit self, input: [u8], edit output: [u8]) -> Progress fai
   prove (old self).all_consumed() + input == @machine.history.first + rest
 
   // From here on, the stream means whatever the ordinary stream in it does.
-  proof meaning.after_first_byte(@machine.history.first, rest, (old self).settings())
+  proof meaning.after_differences_byte(@machine.history.first, rest, (old self).settings())
   progress = @machine.decode_ordinary(input[skipped..], edit output) catch e {
     @machine.undo(edit output[..e.produced], proof_only(earlier))
     fail Damaged { ..e, consumed: skipped + e.consumed }
@@ -260,16 +261,16 @@ pub spec fn Decoder.outcome_so_far(self, ending: meaning.Ending) -> meaning.Outc
   meaning.Outcome { bytes: @all_produced(), ending, size: @all_consumed().size }
 }
 
-// Consumes the first byte of a two-byte header. Returns false if there's no input.
-fn Machine.read_first_byte(edit self, input: [u8]) -> Bool fails Damaged {
-  proved require @is_between_calls() and @can_undo() and not @is_past_first_byte()
+// Consumes the differences byte. Returns false if there's no input.
+fn Machine.read_differences_byte(edit self, input: [u8]) -> Bool fails Damaged {
+  proved require @is_between_calls() and @can_undo() and not @is_past_differences_byte()
   claim @is_between_calls() and @can_undo()
   claim @history.consumed == [] and @history.produced == []
   claim if succeeds and result {
     input.size > 0
-      and input[0] == @first_byte
+      and input[0] == @differences_byte
       and old @history.first == []
-      and @is_past_first_byte()
+      and @is_past_differences_byte()
   }
 
   claim if succeeds and not result {
@@ -290,7 +291,7 @@ fn Machine.read_first_byte(edit self, input: [u8]) -> Bool fails Damaged {
 
   byte = input.first() else return false
   @history = proof_only(History { first: [byte] })
-  @stage = if byte == @first_byte { :header } else { :refused }
+  @stage = if byte == @differences_byte { :widths_byte } else { :refused }
   if @stage == :refused {
     fail Damaged { damage: :wrong_header, consumed: 1, produced: 0 }
   }
@@ -323,8 +324,8 @@ inline fn Machine.decode_ordinary(edit self, input: [u8], edit output: [u8]) -> 
     fails Damaged {
   spec whole = outcome((old self).stream(input), old @widths)
 
-  proved require @is_between_calls() and @is_past_first_byte()
-  claim @is_between_calls() and @is_past_first_byte()
+  proved require @is_between_calls() and @is_past_differences_byte()
+  claim @is_between_calls() and @is_past_differences_byte()
   claim @history.first == old @history.first and @recent_sums() == (old self).recent_sums()
   claim @history.produced.is_prefix_of(whole.bytes)
   claim if fails e {
@@ -362,7 +363,7 @@ inline fn Machine.end_call(edit self, input: [u8], output: [u8], at: Cursor) {
   claim @history.consumed == old @history.consumed + input[..at.consumed]
   claim @history.produced == old @history.produced + output[..at.produced]
   claim @history.produced.is_prefix_of((old self).data(input))
-  claim @is_between_calls() and @is_past_first_byte()
+  claim @is_between_calls() and @is_past_differences_byte()
   claim @history.first == old @history.first and @recent_sums() == (old self).recent_sums()
 
   @remember(output[..at.produced])
@@ -380,7 +381,7 @@ inline fn Machine.end_call(edit self, input: [u8], output: [u8], at: Cursor) {
 }
 
 fn Machine.reset(edit self) {
-  (@pending, @pending_bits, @stage) = (0, 0, first_stage(@first_byte))
+  (@pending, @pending_bits, @stage) = (0, 0, first_stage(@differences_byte))
   (@window_next, @match_left) = (0, 0)
   if @differences() is some(asked) { @block[@window_size()..][..asked.sums_size()].fill(0) }
   @history = proof_only(History {})
@@ -391,7 +392,8 @@ fn Machine.reset_to(edit self, settings: Settings) {
 
   // The old places in the window may be outside the new one.
   (@window_next, @match_distance) = (0, 1)
-  (@widths, @first_byte) = (settings.widths(), first_byte_of(settings))
+  (@widths, @differences_byte) =
+    (settings.widths(), header.to_differences_byte(settings.differences))
   @reset()
 }
 
@@ -415,10 +417,10 @@ fn Machine.run(edit self, input: [u8], edit output: [u8], edit at: Cursor) -> St
   }
 
   if not @is_past_header() {
-    if not @refill(header_bits, input, edit at) { return :needs_input }
+    if not @refill(widths_byte_bits, input, edit at) { return :needs_input }
     proof pending_is_header(@pending, @stream(input))
-    if @pending != format.to_header(@widths) { fail :wrong_header }
-    @drop_bits(header_bits)
+    if @pending != header.to_widths_byte(@widths) { fail :wrong_header }
+    @drop_bits(widths_byte_bits)
     @stage = :filling
   }
 

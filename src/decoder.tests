@@ -70,7 +70,7 @@ test "pieces make no difference, with any kind of differences" {
     // This is the ordinary stream of repetitive differences, so it has many matches.
     rest =
       encoder.encode(samples.repetitive(seed, 1500), Settings { ..settings, differences: none })
-    check_against_model(concat([[format.to_first_byte(asked)], rest, "and more"]), settings)
+    check_against_model(concat([[header.to_differences_byte(asked)], rest, "and more"]), settings)
   }
 }
 

@@ -7,7 +7,8 @@ part proofs/shortest, proofs/writer
 
 import cursor/low_bits { bit_at }
 import ./differences
-import ./format { Distance, Settings, Widths, header_bits, literal_bits }
+import ./format { Distance, Settings, Widths, literal_bits }
+import ./header { widths_byte_bits }
 import ./matches { Finder, Match, are_longest }
 import ./meaning { have_same_bits, repeats }
 
@@ -29,7 +30,7 @@ pub spec fn shortest_size(data: [u8], widths: Widths) -> Int {
 
   claim 0 <= result <= data.size + data.size / 8 + 3
 
-  (header_bits + fewest_bits(data, widths, 0) + format.end_bits(widths) + 7) / 8
+  (widths_byte_bits + fewest_bits(data, widths, 0) + format.end_bits(widths) + 7) / 8
 }
 
 // Returns a stream that's as short as any that these settings allow.
@@ -39,7 +40,7 @@ pub fn encode(data: [u8], settings: Settings) -> List<u8> {
 
   asked = settings.differences else return encode_ordinary(data, settings.widths())
   var stream = encode_ordinary(differences.of(data, asked), settings.widths())
-  stream.insert(0, format.to_first_byte(asked))
+  stream.insert(0, header.to_differences_byte(asked))
   proof meaning.data_is_restored(data, asked)
   stream
 }
@@ -52,13 +53,13 @@ fn encode_ordinary(data: [u8], widths: Widths) -> List<u8> {
   plan = cheapest_plan(found, widths, proof_only(data))
   var writer = BitWriter {}
   writer.stream.reserve(plan.stream_size)
-  writer.write(format.to_header(widths), header_bits)
+  writer.write(header.to_widths_byte(widths), widths_byte_bits)
 
   var at = 0
   while at < data.size {
     invariant writer.is_tidy() and spells_start(writer.bytes(), widths, writer.position(), data, at)
     invariant writer.position() + fewest_bits(data, widths, at)
-      == header_bits + fewest_bits(data, widths, 0)
+      == widths_byte_bits + fewest_bits(data, widths, 0)
     decreases data.size - at
 
     spec (before, bit) = (writer.bytes(), writer.position())
@@ -154,7 +155,7 @@ fn cheapest_plan(found: [Match], widths: Widths, data: ProofOnly<List<u8>>) -> P
     uses_match[at] = is_match_better
   }
 
-  Plan { uses_match, stream_size: (header_bits + cost + format.end_bits(widths)).ceil_div(8) }
+  Plan { uses_match, stream_size: (widths_byte_bits + cost + format.end_bits(widths)).ceil_div(8) }
 }
 
 fn match_token(length: Size, distance: Distance, widths: Widths) -> u64 {

@@ -1,21 +1,22 @@
 // The stream's format, and the settings that shape it.
 //
 // A stream is a row of fields, packed lowest bit first. It has a header, any number of literals and
-// matches, and an end marker:
+// matches, and an end marker. The header is the widths byte, after a differences byte if the
+// settings ask for differences.
 //
-//   header   window_bits (4 bits), length_bits (4 bits)
-//   literal  0, a byte (8 bits)
-//   match    1, length - min_length + 1 (length_bits), distance - 1 (window_bits)
-//   end      1, 0 (length_bits), and zeros up to a whole byte
+//   differences byte  passes (4 bits), stride - 1 (4 bits)
+//   widths byte       window_bits (4 bits), length_bits (4 bits)
+//   literal           0, a byte (8 bits)
+//   match             1, length - min_length + 1 (length_bits), distance - 1 (window_bits)
+//   end               1, 0 (length_bits), and zeros up to a whole byte
 //
 // A match repeats `length` bytes, starting `distance` bytes back. It may be longer than its
 // distance, and then repeats its own output. There's no checksum.
 //
-// That's an ordinary stream. A stream with differences is one byte, 16 * (stride - 1) + passes, and
-// then the ordinary stream of the differences. So its header has two bytes. The low four bits of a
-// stream's first byte say which kind it is, since window_bits is at least 4.
+// An ordinary stream is one that starts at the widths byte. So a stream with differences is the
+// differences byte, and then the ordinary stream of the differences. A byte's low four bits say
+// which of the two it is, since passes is at most 2 and window_bits is at least 4.
 
-pub const header_bits = 8
 pub const literal_bits = 9
 
 // The most that window_size() and max_length() can be, for any settings.
@@ -101,38 +102,9 @@ pub fn match_bits(widths: Widths) -> Size { end_bits(widths) + Int(widths.window
 
 pub fn end_bits(widths: Widths) -> Size { 1 + Int(widths.length_bits) }
 
-pub fn to_header(widths: Widths) -> u8 {
-  claim from_header(result) is some(settings) and settings.widths() == widths
-
-  widths.window_bits + 16 * widths.length_bits
-}
-
-pub fn from_header(header: u8) -> Settings? {
-  window_bits = try WindowBits.of(header % 16)
-  length_bits = try LengthBits.of(header / 16)
-  Settings { window_bits, length_bits }
-}
-
-pub fn to_first_byte(differences: Differences) -> u8 {
-  claim result != 0 and from_first_byte(result) == differences
-
-  16 * (differences.stride - 1) + differences.passes
-}
-
-pub fn from_first_byte(byte: u8) -> Differences? {
-  Differences { stride: byte / 16 + 1, passes: try Passes.of(byte % 16) }
-}
-
-// Reads a header of one byte or two.
-pub fn settings_of(stream: [u8]) -> Settings? {
-  first = try stream.first()
-  differences = from_first_byte(first) else return from_header(first)
-  Settings { ..try from_header(try stream.get(1)), differences }
-}
-
 // Those without differences, ordered by length_bits, and then by window_bits.
 pub const ordinary_settings: List<Settings> =
-  List.filled_by(256, n => u8(n)).filter_map(from_header)
+  List.filled_by(96, n => Settings { window_bits: u8(n % 12 + 4), length_bits: u8(n / 12 + 1) })
 
 // Ordered by passes, and then by stride.
 const all_differences: List<Differences> =

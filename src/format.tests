@@ -13,19 +13,6 @@ test limits {
   15, 8 => (32_768, 3, 257)
 }
 
-test "a header holds the two widths" {
-  expect to_header(Widths { window_bits: 8, length_bits: 4 }) == 0x48
-  expect from_header(each(0x00, 0x08, 0x43, 0x98, 0xff)) is none
-}
-
-test "the settings are read from the whole of a two-byte header" {
-  expect settings_of([0xf2, 0x48])
-    == Settings { differences: Differences { stride: 16, passes: 2 } }
-  expect settings_of([0x11]) is none
-  expect settings_of([0x11, 0x11, 0x48]) is none
-  expect settings_of([each(0x10, 0x13), 0x48]) is none
-}
-
 test "every pair of widths is listed once" {
   settings = Settings { window_bits: u8(each(4..16)), length_bits: u8(each(1..9)) }
   expect ordinary_settings.count(listed => listed == settings) == 1

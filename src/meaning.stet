@@ -16,7 +16,7 @@ pub spec data Outcome { bytes: List<u8>, ending: Ending, size: Int }
 pub spec fn data_outcome(stream: [u8], settings: Settings) -> Outcome {
   differences = settings.differences else return outcome(stream, widths_of(settings))
   if stream.size == 0 { return Outcome { bytes: [], ending: :truncated, size: 0 } }
-  if stream[0] != first_byte(differences) {
+  if stream[0] != differences_byte(differences) {
     return Outcome { bytes: [], ending: :damaged(:wrong_header), size: 1 }
   }
 
@@ -31,7 +31,7 @@ pub spec fn outcome(stream: [u8], widths: Widths) -> Outcome {
   claim 0 <= result.size <= stream.size
 
   if stream.size == 0 { return Outcome { bytes: [], ending: :truncated, size: 0 } }
-  if stream[0] != header(widths) {
+  if stream[0] != widths_byte(widths) {
     return Outcome { bytes: [], ending: :damaged(:wrong_header), size: 1 }
   }
 
@@ -55,9 +55,9 @@ pub spec fn spells(stream: [u8], widths: Widths, data: [u8]) -> Bool {
 
 // Whether the stream starts with the whole header of these settings.
 pub spec fn has_header(stream: [u8], settings: Settings) -> Bool {
-  last = header(widths_of(settings))
+  last = widths_byte(widths_of(settings))
   differences = settings.differences else return stream.size >= 1 and stream[0] == last
-  stream.size >= 2 and stream[0] == first_byte(differences) and stream[1] == last
+  stream.size >= 2 and stream[0] == differences_byte(differences) and stream[1] == last
 }
 
 // Settings whose header starts with the stream's first byte, if that can start a two-byte header.
@@ -67,7 +67,7 @@ pub spec fn nearest_settings(stream: [u8]) -> Settings {
   Settings { differences: Differences { stride: first / 16 + 1, passes: first % 16 } }
 }
 
-pub spec fn first_byte(differences: Differences) -> Int {
+pub spec fn differences_byte(differences: Differences) -> Int {
   16 * (Int(differences.stride) - 1) + differences.passes
 }
 
@@ -75,7 +75,9 @@ pub spec fn widths_of(settings: Settings) -> Widths {
   Widths { window_bits: settings.window_bits, length_bits: settings.length_bits }
 }
 
-pub spec fn header(widths: Widths) -> Int { Int(widths.window_bits) + 16 * Int(widths.length_bits) }
+pub spec fn widths_byte(widths: Widths) -> Int {
+  Int(widths.window_bits) + 16 * Int(widths.length_bits)
+}
 
 pub spec type Token = literal(u8) | repeat(length: Int, distance: Int) | end
 
@@ -214,7 +216,7 @@ pub proof fn later_input_is_ignored(stream: [u8], other: [u8], settings: Setting
 
   asked = settings.differences
     else return later_ordinary_input_is_ignored(stream, other, widths_of(settings))
-  if stream[0] == first_byte(asked) {
+  if stream[0] == differences_byte(asked) {
     later_ordinary_input_is_ignored(stream[1..], other[1..], widths_of(settings))
   }
 }

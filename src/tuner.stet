@@ -3,6 +3,7 @@
 import ./differences
 import ./encoder
 import ./format { Differences, Settings }
+import ./header
 import ./matches { Finder, Match }
 import ./meaning
 
@@ -102,7 +103,7 @@ fn try_each(sample: [u8], candidates: [Settings]) -> List<Tuning> {
 }
 
 fn sharing_key(settings: Settings) -> (u8, u8) {
-  (settings.differences.map(format.to_first_byte) else 0, settings.window_bits)
+  (header.to_differences_byte(settings.differences), settings.window_bits)
 }
 
 fn finder_for(sample: [u8], asked: Differences?) -> Finder {

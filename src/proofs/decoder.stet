@@ -76,23 +76,26 @@ spec fn Machine.is_between_calls(self) -> Bool {
 
 spec fn Machine.recent_sums(self) -> [u8] { @block[@window_size()..] }
 
-// Whether the header's first byte has been dealt with as the stage says, and the recent sums are
+// Whether the differences byte has been dealt with as the stage says, and the recent sums are
 // those of the differences so far.
 spec fn Machine.can_undo(self) -> Bool {
   asked = @differences()
-    else return @first_byte == 0 and @history.first == [] and @stage is not :first_byte | :refused
+    else return @differences_byte == no_differences
+      and @history.first == []
+      and @stage is not :differences_byte | :refused
 
   differences.has_recent_sums(@recent_sums(), @history.produced, asked) and match @stage {
-    :first_byte => @history.first == [] and @history.consumed == []
-    :refused =>
-      @history.first.size == 1 and @history.first[0] != @first_byte and @history.consumed == []
-    else => @history.first == [@first_byte]
+    :differences_byte => @history.first == [] and @history.consumed == []
+    :refused => @history.first.size == 1
+      and @history.first[0] != @differences_byte
+      and @history.consumed == []
+    else => @history.first == [@differences_byte]
   }
 }
 
 // What's true during a call. The window and the history are still as the call found them.
 spec fn Machine.is_partway(self, input: [u8], output: [u8], at: Cursor) -> Bool {
-  @is_past_first_byte()
+  @is_past_differences_byte()
     and @is_at(@stream(input), @consumed(at), @produced(at))
     and @remembers(@data(input), @history.produced.size)
     and starts_with_data(output, at.produced, @data(input), @history.produced.size)
@@ -105,7 +108,7 @@ spec fn Machine.ends_at(self, input: [u8], at: Cursor, ending: meaning.Ending) -
 }
 
 proof fn Machine.starts_partway(self, input: [u8], output: [u8]) {
-  require @is_between_calls(), @is_past_first_byte()
+  require @is_between_calls(), @is_past_differences_byte()
   claim @is_partway(input, output, Cursor {}) and @history.produced.is_prefix_of(@data(input))
 
   @only_depends_on_consumed(

@@ -10,7 +10,7 @@ pub spec fn is_boundary(stream: [u8], widths: Widths, bit: Int, count: Int) -> B
 
   stop = read_tokens(stream, widths, bit, 8, [])
   8 <= bit <= 8 * stream.size
-    and stream[0] == header(widths)
+    and stream[0] == widths_byte(widths)
     and stop.bit == bit
     and stop.bytes.size == count
 }
@@ -207,7 +207,7 @@ pub proof fn same_bits_keep_boundary(a: [u8], b: [u8], widths: Widths, bit: Int,
 pub proof fn header_decides(stream: [u8], widths: Widths) {
   claim if stream.size == 0 {
     outcome(stream, widths) == Outcome { bytes: [], ending: :truncated, size: 0 }
-  } else if stream[0] != header(widths) {
+  } else if stream[0] != widths_byte(widths) {
     outcome(stream, widths) == Outcome { bytes: [], ending: :damaged(:wrong_header), size: 1 }
   } else {
     is_boundary(stream, widths, 8, 0)
@@ -253,7 +253,7 @@ proof fn more_ordinary_input_only_adds(start: [u8], stream: [u8], widths: Widths
   }
 
   unfold outcome(start, widths)
-  if start.size > 0 and start[0] == header(widths) {
+  if start.size > 0 and start[0] == widths_byte(widths) {
     limit = 8 * start.size
     same_bits_read_alike(start, stream, widths, limit, 8, [])
     reading_resumes(stream, widths, limit, 8 * stream.size, 8, [])
@@ -274,7 +274,7 @@ proof fn later_ordinary_input_is_ignored(stream: [u8], other: [u8], widths: Widt
 
   claim outcome(other, widths) == whole
 
-  if stream[0] != header(widths) { return }
+  if stream[0] != widths_byte(widths) { return }
   unfold outcome(stream, widths)
   limit = 8 * whole.size
   same_bits_read_alike(stream, other, widths, limit, 8, [])
@@ -286,9 +286,9 @@ proof fn later_ordinary_input_is_ignored(stream: [u8], other: [u8], widths: Widt
 }
 
 // A stream that starts as its settings say means what the ordinary stream in it does.
-pub proof fn after_first_byte(first: [u8], rest: [u8], settings: Settings) {
+pub proof fn after_differences_byte(first: [u8], rest: [u8], settings: Settings) {
   require match settings.differences {
-    some(asked) => first.size == 1 and first[0] == first_byte(asked)
+    some(asked) => first.size == 1 and first[0] == differences_byte(asked)
     none => first.size == 0
   }
 

@@ -49,7 +49,7 @@ proof fn flush_keeps_bits(stream: [u8], word: u64, longer: [u8], moved: Int) {
   prove every k in moved..8 { byte_of(word >> (8 * moved), k - moved) == byte_of(word, k) }
 }
 
-// Whether the stream's header and tokens, up to `bit`, stand for data[..count].
+// Whether the stream's widths byte and tokens, up to `bit`, stand for data[..count].
 spec fn spells_start(stream: [u8], widths: Widths, bit: Int, data: [u8], count: Int) -> Bool {
   meaning.is_boundary(stream, widths, bit, count)
     and count <= data.size
