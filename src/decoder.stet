@@ -11,7 +11,7 @@ part proofs/decoder, proofs/pending, proofs/window
 import cursor/low_bits as bit_stream
 import ./differences
 import ./format { Damage, Differences, Distance, Settings, Widths, literal_bits }
-import ./header { no_differences, widths_byte_bits }
+import ./header { no_differences }
 import ./meaning { is_boundary, outcome, repeats, token_at, token_end }
 
 // The fast path reads up to six literals from one word. These are the bits that start them, and the
@@ -54,21 +54,14 @@ pub type Decoder { machine: Machine }
   claim @machine.is_between_calls() and @machine.can_undo()
 
 // For claims, a decoder records all that it has consumed and produced since its stream began.
-// `consumed` and `produced` are of the ordinary stream, and `first` is any byte before that.
-spec data History { first: List<u8> = [], consumed: List<u8> = [], produced: List<u8> = [] }
+// `produced` is from before any differences were undone.
+spec data History { consumed: List<u8> = [], produced: List<u8> = [] }
 
-pub spec fn Decoder.all_consumed(self) -> [u8] {
-  @machine.history.first + @machine.history.consumed
-}
+pub spec fn Decoder.all_consumed(self) -> [u8] { @machine.history.consumed }
 
-pub spec fn Decoder.all_produced(self) -> [u8] {
-  meaning.data_of(@machine.history.produced, @machine.differences())
-}
+pub spec fn Decoder.all_produced(self) -> [u8] { @machine.all_produced() }
 
-pub spec fn Decoder.settings(self) -> Settings {
-  Widths { window_bits, length_bits } = @machine.widths
-  Settings { window_bits, length_bits, differences: @machine.differences() }
-}
+pub spec fn Decoder.settings(self) -> Settings { @machine.settings() }
 
 // The decoder_memory() of the settings that it was made with.
 pub spec fn Decoder.memory(self) -> Int { format.decoder_state_size + @machine.block.size }
@@ -100,9 +93,9 @@ inline fn Machine.differences(self) -> Differences? {
 
 // How far the stream has come, in order. This is one field so that it takes one byte.
 type Stage =
-  | differences_byte  // The differences byte is next.
-  | refused           // That byte was wrong.
-  | widths_byte       // The widths byte is next.
+  | differences_byte  // The header's differences byte is next.
+  | widths_byte       // Its widths byte is next.
+  | wrong_header      // One of them wasn't what the settings give.
   | filling           // Tokens are next, and the window isn't full yet.
   | wrapped           // The window has been filled, and window_next has started over.
 
@@ -110,9 +103,7 @@ fn first_stage(differences_byte: u8) -> Stage {
   if differences_byte == no_differences { :widths_byte } else { :differences_byte }
 }
 
-inline fn Machine.is_past_differences_byte(self) -> Bool { Int(@stage) >= Int(Stage.widths_byte) }
-
-inline fn Machine.is_past_header(self) -> Bool { Int(@stage) > Int(Stage.widths_byte) }
+inline fn Machine.is_past_header(self) -> Bool { Int(@stage) >= Int(Stage.filling) }
 
 type Token = literal(u8) | repeat(length: u16, distance: Distance) | end
 
@@ -214,32 +205,14 @@ pub fn Decoder.decode(edit self, input: [u8], edit output: [u8]) -> Progress fai
     }
   }
 
-  var skipped = 0
-  if not @machine.is_past_differences_byte() {
-    if not @machine.read_differences_byte(input) {
-      return Progress { status: :needs_input, consumed: 0, produced: 0 }
-    }
-
-    skipped = 1
+  var at = Cursor {}
+  status = @machine.run(input, edit output, edit at) catch damage {
+    @machine.end_call(input, edit output, at)
+    fail Damaged { damage, consumed: at.consumed, produced: at.produced }
   }
 
-  spec (earlier, rest) = (@machine.history.produced, @machine.stream(input[skipped..]))
-  prove (old self).all_consumed() + input == @machine.history.first + rest
-
-  // From here on, the stream means whatever the ordinary stream in it does.
-  proof meaning.after_differences_byte(@machine.history.first, rest, (old self).settings())
-  progress = @machine.decode_ordinary(input[skipped..], edit output) catch e {
-    @machine.undo(edit output[..e.produced], proof_only(earlier))
-    fail Damaged { ..e, consumed: skipped + e.consumed }
-  }
-
-  @machine.undo(edit output[..progress.produced], proof_only(earlier))
-  proof meaning.start_gives_start_of_data(
-    @machine.history.produced,
-    outcome(rest, @machine.widths).bytes,
-    @machine.differences(),
-  )
-  Progress { ..progress, consumed: skipped + progress.consumed }
+  @machine.end_call(input, edit output, at)
+  Progress { status, consumed: at.consumed, produced: at.produced }
 }
 
 // Whether this decoder's records are those of `before`, and then the start of each buffer.
@@ -261,45 +234,51 @@ pub spec fn Decoder.outcome_so_far(self, ending: meaning.Ending) -> meaning.Outc
   meaning.Outcome { bytes: @all_produced(), ending, size: @all_consumed().size }
 }
 
-// Consumes the differences byte. Returns false if there's no input.
-fn Machine.read_differences_byte(edit self, input: [u8]) -> Bool fails Damaged {
-  proved require @is_between_calls() and @can_undo() and not @is_past_differences_byte()
-  claim @is_between_calls() and @can_undo()
-  claim @history.consumed == [] and @history.produced == []
+// Consumes what's left of the header. Returns false if the input ends first.
+inline fn Machine.read_header(edit self, input: [u8], edit at: Cursor) -> Bool fails Damage {
+  spec stream = old @history.consumed + input
+  spec before = old @history.consumed.size
+
+  proved require at == Cursor {} and @has_stage_for(stream, before) and not @is_past_header()
+  claim at.consumed <= input.size and at.produced == 0
+  claim @has_stage_for(stream, before + at.consumed)
+  claim if fails damage { damage == :wrong_header and @stage == :wrong_header }
   claim if succeeds and result {
-    input.size > 0
-      and input[0] == @differences_byte
-      and old @history.first == []
-      and @is_past_differences_byte()
+    @stage == :filling and before + at.consumed == @ordinary_start() + 1
   }
 
   claim if succeeds and not result {
-    input.size == 0 and old @history.first == [] and @history.first == []
+    at.consumed == input.size and @stage is :differences_byte | :widths_byte
   }
 
-  claim if fails e {
-    e.damage == :wrong_header
-      and e.produced == 0
-      and @stage == :refused
-      and e.consumed <= input.size
-      and @history.first == old @history.first + input[..e.consumed]
+  if @stage == :differences_byte {
+    if not @expect_byte(@differences_byte, :widths_byte, input, edit at) { return false }
   }
 
-  if @stage == :refused {
-    fail Damaged { damage: :wrong_header, consumed: 0, produced: 0 }
+  if @stage == :widths_byte {
+    if not @expect_byte(header.to_widths_byte(@widths), :filling, input, edit at) { return false }
   }
 
-  byte = input.first() else return false
-  @history = proof_only(History { first: [byte] })
-  @stage = if byte == @differences_byte { :widths_byte } else { :refused }
-  if @stage == :refused {
-    fail Damaged { damage: :wrong_header, consumed: 1, produced: 0 }
-  }
-
+  if @stage == :wrong_header { fail :wrong_header }
   true
 }
 
-// Turns what a call has decoded into data, if it's differences. The window has to have it already.
+// Consumes one byte of the header, and moves on to `next` if it's the expected one. Returns false
+// if there's no input.
+inline fn Machine.expect_byte(
+  edit self,
+  expected: u8,
+  next: Stage,
+  input: [u8],
+  edit at: Cursor,
+) -> Bool {
+  byte = input.get(at.consumed) else return false
+  at.consumed += 1
+  @stage = if byte == expected { next } else { :wrong_header }
+  true
+}
+
+// Turns what a call has decoded into data, if it's differences.
 inline fn Machine.undo(edit self, edit piece: [u8], earlier: ProofOnly<List<u8>>) {
   proved require @is_between_calls() and @history.produced == earlier + piece
   proved require if @differences() is some(asked) {
@@ -311,73 +290,83 @@ inline fn Machine.undo(edit self, edit piece: [u8], earlier: ProofOnly<List<u8>>
     differences.has_recent_sums(@recent_sums(), @history.produced, asked)
   }
 
-  claim meaning.data_of(@history.produced, @differences())
-    == meaning.data_of(earlier, @differences()) + piece
+  claim @all_produced() == meaning.data_of(earlier, @differences()) + piece
 
   if @differences() is some(asked) {
     differences.undo(edit piece, edit @block[@window_size()..], asked, earlier)
   }
 }
 
-// Decodes the ordinary stream. This is called from just one place, so that all of it is inlined.
-inline fn Machine.decode_ordinary(edit self, input: [u8], edit output: [u8]) -> Progress
-    fails Damaged {
-  spec whole = outcome((old self).stream(input), old @widths)
+// Decodes as far as the buffers allow. This is called from just one place, so that all of it is
+// inlined.
+inline fn Machine.run(edit self, input: [u8], edit output: [u8], edit at: Cursor) -> Status
+    fails Damage {
+  spec whole = (old self).whole(input)
 
-  proved require @is_between_calls() and @is_past_differences_byte()
-  claim @is_between_calls() and @is_past_differences_byte()
-  claim @history.first == old @history.first and @recent_sums() == (old self).recent_sums()
-  claim @history.produced.is_prefix_of(whole.bytes)
-  claim if fails e {
-    @history.has_added(old @history, input, e.consumed, output, e.produced)
-      and @history.is_all_of(whole, :damaged(e.damage))
-  }
-
+  proved require at == Cursor {} and @is_between_calls()
+  claim at.is_within(input, output) and @can_end_call(input, output, at)
+  claim if fails damage { @has_reached(whole, at, :damaged(damage)) }
   claim if succeeds {
-    @history.has_added(old @history, input, result.consumed, output, result.produced)
-      and match result.status {
-        :needs_input => result.consumed == input.size and @history.is_all_of(whole, :truncated)
-        :needs_output =>
-          result.produced == output.size and @history.produced.size < whole.bytes.size
-        :finished => @history.is_all_of(whole, :finished)
-      }
+    match result {
+      :needs_input => at.consumed == input.size and @has_reached(whole, at, :truncated)
+      :needs_output => at.produced == output.size and @produced(at) < whole.bytes.size
+      :finished => @has_reached(whole, at, :finished)
+    }
   }
 
-  proof @starts_partway(input, output)
-  var at = Cursor {}
-  status = @run(input, edit output, edit at) catch damage {
-    @end_call(input, output, at)
-    fail Damaged { damage, consumed: at.consumed, produced: at.produced }
+  proof if @is_past_header() { @starts_partway(input, output) }
+  if not @is_past_header() {
+    if not @read_header(input, edit at) { return :needs_input }
+    proof @starts_at_first_token(input, output, at)
   }
 
-  @end_call(input, output, at)
-  Progress { status, consumed: at.consumed, produced: at.produced }
+  // From here on, the stream means whatever the ordinary stream in it does.
+  proof @means_ordinary_stream(input, at)
+  @run_tokens(input, edit output, edit at)
+}
+
+// Records a call, and then turns its output into data. Matches repeat the differences, so the
+// window has to get those first.
+inline fn Machine.end_call(edit self, input: [u8], edit output: [u8], at: Cursor) {
+  proved require at.is_within(input, output) and @can_end_call(input, output, at) and @can_undo()
+  claim @is_between_calls() and @can_undo()
+  claim @history.consumed == old @history.consumed + input[..at.consumed]
+  claim @all_produced() == (old self).all_produced() + output[..at.produced]
+  claim @all_produced().is_prefix_of((old self).whole(input).bytes)
+
+  spec earlier = @history.produced
+  proof if @is_past_header() { @means_ordinary_stream(input, at) }
+  @record(input, output, at)
+  proof if @is_past_header() {
+    meaning.start_gives_start_of_data(@history.produced, (old self).data(input), @differences())
+  }
+
+  @undo(edit output[..at.produced], proof_only(earlier))
 }
 
 // Adds a call's output to the window, and both of its buffers to the history.
-inline fn Machine.end_call(edit self, input: [u8], output: [u8], at: Cursor) {
+inline fn Machine.record(edit self, input: [u8], output: [u8], at: Cursor) {
   spec stream = (old self).stream(input)
+  spec consumed = (old self).consumed(at)
 
-  proved require @is_partway(input, output, at)
-  proved require @history.produced.is_prefix_of(@data(input))
+  proved require at.is_within(input, output) and @can_end_call(input, output, at)
   claim @history.consumed == old @history.consumed + input[..at.consumed]
   claim @history.produced == old @history.produced + output[..at.produced]
   claim @history.produced.is_prefix_of((old self).data(input))
-  claim @is_between_calls() and @is_past_differences_byte()
-  claim @history.first == old @history.first and @recent_sums() == (old self).recent_sums()
+  claim @is_between_calls() and @is_past_header() == (old self).is_past_header()
+  claim @recent_sums() == (old self).recent_sums()
 
   @remember(output[..at.produced])
   @history = proof_only(
     History {
-      first: @history.first,
       consumed: @history.consumed + input[..at.consumed],
       produced: @history.produced + output[..at.produced],
     }
   )
 
-  proof @only_depends_on_consumed(
-    stream, @history.consumed, @history.consumed.size, @history.produced,
-  )
+  proof if @is_past_header() {
+    @only_depends_on_consumed(stream, @ordinary(@history.consumed), consumed, @history.produced)
+  }
 }
 
 fn Machine.reset(edit self) {
@@ -399,7 +388,8 @@ fn Machine.reset_to(edit self, settings: Settings) {
 
 // A token's bits are dropped only once it has been carried out. So after a pause, the end or any
 // damage, the next call finds the same token.
-fn Machine.run(edit self, input: [u8], edit output: [u8], edit at: Cursor) -> Status fails Damage {
+fn Machine.run_tokens(edit self, input: [u8], edit output: [u8], edit at: Cursor) -> Status
+    fails Damage {
   require at.is_within(input, output)
   proved require @is_partway(input, output, at)
   claim terminates
@@ -416,18 +406,10 @@ fn Machine.run(edit self, input: [u8], edit output: [u8], edit at: Cursor) -> St
     }
   }
 
-  if not @is_past_header() {
-    if not @refill(widths_byte_bits, input, edit at) { return :needs_input }
-    proof pending_is_header(@pending, @stream(input))
-    if @pending != header.to_widths_byte(@widths) { fail :wrong_header }
-    @drop_bits(widths_byte_bits)
-    @stage = :filling
-  }
-
   loop {
     // The cursor never passes the end of either buffer.
     invariant at.is_within(input, output)
-    invariant @is_past_header() and @is_partway(input, output, at)
+    invariant @is_partway(input, output, at)
     decreases @bits_left(input, at)
 
     if @match_left > 0 {
@@ -496,7 +478,7 @@ inline fn Machine.can_run_fast(self, input: [u8], output: [u8], at: Cursor) -> B
 // needs care, such as the end, damage or a match that nearly fills the output.
 fn Machine.run_fast(edit self, input: [u8], edit output: [u8], edit at: Cursor) {
   require @can_run_fast(input, output, at)
-  proved require @is_past_header() and @match_left == 0 and @is_partway(input, output, at)
+  proved require @match_left == 0 and @is_partway(input, output, at)
   claim terminates
   claim at.is_within(input, output)
   claim @bits_left(input, at) <= (old self).bits_left(input, old at)
@@ -505,7 +487,7 @@ fn Machine.run_fast(edit self, input: [u8], edit output: [u8], edit at: Cursor) 
   widths = @widths
   (min_length, match_bits) = (widths.min_length(), format.match_bits(widths))
   spec (stream, data) = (@stream(input), @data(input))
-  spec (first_bit, offset) = (8 * @history.consumed.size, @history.produced.size)
+  spec (first_bit, offset) = (8 * @consumed(Cursor {}), @history.produced.size)
   var bit: Int = 8 * at.consumed - @pending_bits, produced = at.produced
   while (bit >> 3) + fast_input <= input.size and produced + fast_output <= output.size {
     // It only moves forward, and stays inside the input.
@@ -519,7 +501,7 @@ fn Machine.run_fast(edit self, input: [u8], edit output: [u8], edit at: Cursor) 
     word = load_bits(input, bit)
     run_bits = ((word & literal_flags) | after_six_literals).trailing_zeros()
     proof {
-      loaded_bits_match(word, @history, input, bit)
+      @loaded_bits_match(word, input, bit)
       step_over_literals(word, stream, widths, first_bit + bit, offset + produced)
     }
 
@@ -537,7 +519,7 @@ fn Machine.run_fast(edit self, input: [u8], edit output: [u8], edit at: Cursor) 
     end = produced + min_length + code - 1
     if code == 0 or end + copy_size > output.size { break }
     proof {
-      loaded_bits_match(token, @history, input, bit)
+      @loaded_bits_match(token, input, bit)
       word_gives_token(token, 57, stream, widths, first_bit + bit)
       meaning.step_from(stream, widths, first_bit + bit, offset + produced)
     }

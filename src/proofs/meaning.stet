@@ -284,15 +284,3 @@ proof fn later_ordinary_input_is_ignored(stream: [u8], other: [u8], widths: Widt
   reading_resumes(other, widths, limit, 8 * other.size, 8, [])
   same_bits_give_same_token(stream, other, widths, limit, stop.bit)
 }
-
-// A stream that starts as its settings say means what the ordinary stream in it does.
-pub proof fn after_differences_byte(first: [u8], rest: [u8], settings: Settings) {
-  require match settings.differences {
-    some(asked) => first.size == 1 and first[0] == differences_byte(asked)
-    none => first.size == 0
-  }
-
-  (whole, ordinary) = (data_outcome(first + rest, settings), outcome(rest, widths_of(settings)))
-  claim whole.bytes == data_of(ordinary.bytes, settings.differences)
-  claim whole.ending == ordinary.ending and whole.size == first.size + ordinary.size
-}

@@ -55,11 +55,6 @@ proof fn shift_drops_pending(word: u32, count: Int, stream: [u8], bit: Int, drop
   bit_stream.field_is_number(word, stream, bit, dropped, count - dropped)
 }
 
-proof fn pending_is_header(word: u32, stream: [u8]) {
-  require stream.size > 0, is_pending(word, 8, stream, 0)
-  claim word == stream[0] and word >> 8 == 0
-}
-
 spec fn Token.is_same(self, token: meaning.Token) -> Bool {
   match self {
     :literal(byte) => token == :literal(byte)
@@ -98,10 +93,12 @@ proof fn word_gives_token(word: u64, count: Int, stream: [u8], widths: Widths, b
   }
 }
 
-proof fn loaded_bits_match(word: u64, history: History, input: [u8], bit: Int) {
-  require 0 <= bit, bit / 8 + 8 <= input.size, word == input.load_le64(bit / 8) >> (bit % 8)
+proof fn Machine.loaded_bits_match(self, word: u64, input: [u8], bit: Int) {
+  (stream, first_bit) = (@stream(input), 8 * @consumed(Cursor {}))
 
-  (stream, first_bit) = (history.stream(input), 8 * history.consumed.size)
+  require 0 <= bit, bit / 8 + 8 <= input.size, word == input.load_le64(bit / 8) >> (bit % 8)
+  require 0 <= first_bit + bit
+
   claim bit_stream.word_matches(word, stream, first_bit + bit, 0, 57)
 
   bit_stream.shifted_load_matches(input, bit)
