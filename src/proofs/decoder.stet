@@ -2,13 +2,6 @@
 
 part of decoder
 
-spec fn Machine.settings(self) -> Settings {
-  Widths { window_bits, length_bits } = @widths
-  Settings { window_bits, length_bits, differences: @differences() }
-}
-
-spec fn Machine.all_produced(self) -> [u8] { meaning.data_of(@history.produced, @differences()) }
-
 // What the stream means, up to the end of a call's input.
 spec fn Machine.whole(self, input: [u8]) -> meaning.Outcome {
   meaning.data_outcome(@history.consumed + input, @settings())
