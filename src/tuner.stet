@@ -33,34 +33,8 @@ pub spec fn TuneError.is_true_of(self, candidates: [Settings]) -> Bool {
   }
 }
 
+// Its claims are on tinywindow.tune, whose proof reads this code.
 pub fn tune(sample: [u8], memory_limit: Int, candidates: [Settings]) -> Tuning fails TuneError {
-  claim succeeds == candidates.any(settings => settings.decoder_memory() <= memory_limit)
-  claim if succeeds {
-    candidates.has(result.settings) and result.memory <= memory_limit
-  }
-
-  claim if succeeds { is_trial_of(result, sample, result.settings) }
-
-  // Nothing that fits is smaller, or is as small and takes less memory.
-  claim if succeeds {
-    every other in candidates {
-      if other.decoder_memory() <= memory_limit {
-        (result.encoded_size, result.memory)
-          <= (encoder.encoded_size(sample, other), other.decoder_memory())
-      }
-    }
-  }
-
-  // No candidate before it is as good in both ways.
-  claim if succeeds {
-    every other in candidates[..candidates.find(result.settings) else 0] {
-      other.decoder_memory() != result.memory
-        or encoder.encoded_size(sample, other) != result.encoded_size
-    }
-  }
-
-  claim if fails e { e.is_true_of(candidates) }
-
   least_memory =
     candidates.map(settings => settings.decoder_memory()).min() else fail :no_candidates
   fitting = candidates.filter(settings => settings.decoder_memory() <= memory_limit)
