@@ -20,11 +20,6 @@ pub spec fn have_same_bits(a: [u8], b: [u8], limit: Int) -> Bool {
   every i in 0..limit { bit_at(a, i) == bit_at(b, i) }
 }
 
-pub proof fn same_bytes_have_same_bits(a: [u8], b: [u8], size: Int) {
-  require 0 <= size <= a.size, size <= b.size, a[..size] == b[..size]
-  claim have_same_bits(a, b, 8 * size)
-}
-
 pub proof fn same_bits_give_same_token(a: [u8], b: [u8], widths: Widths, limit: Int, bit: Int) {
   require have_same_bits(a, b, limit), 0 <= bit, token_end(a, widths, bit) <= limit
   claim token_at(a, widths, bit) == token_at(b, widths, bit)
@@ -203,18 +198,7 @@ pub proof fn same_bits_keep_boundary(a: [u8], b: [u8], widths: Widths, bit: Int,
   boundary_starts_outcome(a, widths, bit, count)
 }
 
-// All that a reader can find in the first byte.
-pub proof fn header_decides(stream: [u8], widths: Widths) {
-  claim if stream.size == 0 {
-    outcome(stream, widths) == Outcome { bytes: [], ending: :truncated, size: 0 }
-  } else if stream[0] != widths_byte(widths) {
-    outcome(stream, widths) == Outcome { bytes: [], ending: :damaged(:wrong_header), size: 1 }
-  } else {
-    is_boundary(stream, widths, 8, 0)
-  }
-}
-
-// All that it can find at a boundary.
+// All that a reader can find at a boundary.
 pub proof fn step_from(stream: [u8], widths: Widths, bit: Int, count: Int) {
   require is_boundary(stream, widths, bit, count)
 
