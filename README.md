@@ -157,7 +157,7 @@ An allocator may round the block up, and keep records of its own. That matters m
 
 That's how much a program grows for each decoder, when it has many alive. The heap itself grows by whole pages, of up to 2 MB, so a program with few decoders can grow by more. What you keep them in is extra too, such as a Box or a list's spare room. The bound says nothing about any other allocator, such as the one that a C host gives.
 
-To measure it again, run `test/allocator.sh` in this folder, on Linux. It takes about half a minute, prints the figures for every size of block, and fails if any is over the bound.
+To measure it again, run `test/allocator_overhead.sh` in this folder, on Linux. It takes about half a minute, prints the figures for every size of block, and fails if any is over the bound.
 
 ### A hard budget
 To stay inside a hard budget with that allocator, divide the budget by 1.4, and tune for that.
@@ -226,15 +226,15 @@ These rules are proved for every input and all 3,168 settings. What a stream sta
 - Otherwise, of the candidates that fit, it picks the one that encodes your sample smallest, and reports that stream's exact size. A tie goes to less memory, and then to the earlier candidate.
 - If you pass no list, every setting is a candidate. So the result is never larger than with `ordinary_settings`, which has exactly those without differences.
 
-No input makes any of these calls panic or loop forever. Some indexes, shifts and sums keep a test at run time, but each is proved to pass. A program that says `must not panic` and `must terminate` can make any of them, and test/importer.sh releases one that does.
+No input makes any of these calls panic or loop forever. Some indexes, shifts and sums keep a test at run time, but each is proved to pass. A program that says `must not panic` and `must terminate` can make any of them, and test/strict_importer.sh releases one that does.
 
 The proofs assume that memory doesn't run out, and that Stet's own libraries meet their claims. They say nothing about speed, or about how much memory the encoder takes.
 
-A program that imports the package proves the decoder's claims again, which adds about half a minute to its first `stet prove`. test/importer.sh checks that this works. slow/importer.sh also checks the examples above and `stet prove deps`.
+A program that imports the package proves the decoder's claims again, which adds about half a minute to its first `stet prove`. test/strict_importer.sh checks that this works. slow/readme_examples.sh also checks the examples above and `stet prove deps`.
 
 ## What's only tested
-- A built decoder's state and the one block that it asks for are exactly the reported memory. The proofs only show that the tuner and `reset_to` go by the formula above. test/hosts.sh measures both at every setting, and needs a C compiler.
-- What a decoder really takes with the built-in allocator is within the bound above. test/allocator.sh measures that, and another version of Stet could change it.
+- A built decoder's state and the one block that it asks for are exactly the reported memory. The proofs only show that the tuner and `reset_to` go by the formula above. test/reported_memory.sh measures both at every setting, and needs a C compiler.
+- What a decoder really takes with the built-in allocator is within the bound above. test/allocator_overhead.sh measures that, and another version of Stet could change it.
 - After `reset_to`, each single call gives the same counts as a new decoder's would, and leaves the same bytes in the rest of its output. The proofs cover the bytes that are produced, and the counts for a whole stream.
-- `decode` refuses a stream that's over `max_bytes` without first taking the memory for it. test/hosts.sh measures that too.
+- `decode` refuses a stream that's over `max_bytes` without first taking the memory for it. test/reported_memory.sh measures that too.
 - src/meaning.stet is the format that src/format.stet describes. The tests compare the codec with streams that were worked by hand, and with a second plain decoder, at all 96 pairs of widths and all 32 kinds of differences.

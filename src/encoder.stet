@@ -1,7 +1,7 @@
 // Chooses between literals and matches, and writes them out.
 //
 // An importer's `must not panic` needs each index, shift and sum here to be safe by types and short
-// claims alone, so some of those repeat part of a longer claim. test/importer.sh checks that.
+// claims alone, so some of those repeat part of a longer claim. test/strict_importer.sh checks it.
 
 part proofs/shortest, proofs/writer
 

@@ -23,7 +23,7 @@ pub const literal_bits = 9
 pub const largest_window = 1 << 15
 pub const longest_match = 257
 
-// The size of a Decoder, apart from its window and its recent sums. test/hosts.sh measures it.
+// The size of a Decoder, apart from its block. test/reported_memory.sh measures it.
 internal const decoder_state_size = 40
 
 pub type WindowBits = u8 where 4 <= it <= 15

@@ -16,12 +16,12 @@ if ! grep -qF "memory_limit: budget * 100 / $((100 + percent)))" README.md; then
 fi
 
 mkdir -p tmp
-stet build bench/resident.stet -o tmp/resident
+stet build measure/allocator_overhead.stet -o tmp/allocator_overhead
 status=0
 
 # Takes window_bits, and then any stride and passes.
 check() {
-  figures=$(tmp/resident "$@")
+  figures=$(tmp/allocator_overhead "$@")
   reported=${figures% *} taken=${figures#* }
   bound=$((reported * (100 + percent) / 100))
   verdict=ok

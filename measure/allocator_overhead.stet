@@ -1,7 +1,8 @@
 // Prints the memory that a decoder reports, and then what it really takes, which is how much the
 // process grows for each of many live ones. Freed blocks would be used again, so each run measures
 // just one setting. The arguments are window_bits, and then any stride and passes.
-// test/allocator.sh runs it for every size of block.
+// test/allocator_overhead.sh runs it for every size of block. It isn't in test/, where stet would
+// take it for a script of its own.
 
 import io
 import tinywindow { Decoder, Differences, Settings }

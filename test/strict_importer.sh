@@ -4,13 +4,7 @@ set -e
 # Adds the package to a program that has firmware's strict `must` lines, and releases that. The
 # package's own proofs can't show that this works, since an importer's release checks it again, and
 # uses fewer of its claims.
-package=$PWD
-program=$(mktemp -d)
-trap 'rm -rf "$program"' EXIT
-cd "$program"
-stet new . tool empty
-stet add "$package" local/tinywindow
-rm -f src/main.tests
+. test/support/new_importer.sh
 cat > src/main.stet <<'END'
 must not panic
 must terminate

@@ -4,13 +4,7 @@ set -e
 # Adds the package to a new program, and runs and proves README.md's examples there. An importer
 # proves the decoder's claims again, without proofs/found/, so a proof that only just passes here can
 # fail for them. Run this from the package's folder after changing a proof. It takes a few minutes.
-package=$PWD
-program=$(mktemp -d)
-trap 'rm -rf "$program"' EXIT
-cd "$program"
-stet new . tool empty
-stet add "$package" local/tinywindow
-rm -f src/main.tests
+. test/support/new_importer.sh
 
 use_example() {
   awk -v wanted="$1" '/^```/ { inside = /stet/ && ++count == wanted; next } inside' \

@@ -1,4 +1,5 @@
 // Measures a decoder from outside, with an allocator that counts what it's asked for.
+// test/reported_memory.sh builds and runs it.
 
 #include "probe.h"
 #include <assert.h>

@@ -1,4 +1,4 @@
-// The calls that measure.c needs.
+// The calls that reported_memory.c needs.
 
 import tinywindow { Decoder, Progress, Settings }
 

@@ -6,7 +6,8 @@ set -e
 # settings, and that max_bytes limits what `decode` allocates. It's measured from C, which can see a
 # type's size and replace the allocator.
 mkdir -p tmp
-built=tmp/memory
-stet build test/memory/probe.stet --lib c -o $built
-cc -O1 -iquote $built test/memory/measure.c $built/probe_rt.c $built/libprobe.a -pthread -o $built/measure
+built=tmp/reported_memory
+stet build measure/probe.stet --lib c -o $built
+cc -O1 -iquote $built measure/reported_memory.c $built/probe_rt.c $built/libprobe.a -pthread \
+  -o $built/measure
 $built/measure
