@@ -20,5 +20,3 @@ None.
 - Without a list, the tuner's candidates are the 96 settings without differences, then those with one pass by rising stride, and then those with two. Each group of 96 is ordered by length size, and then by window size.
 - A decoder refuses a stream that was encoded with other settings than it has now, even if it was made with those, or its window is large enough. That's a wrong header, at the first byte that differs, which counts as consumed.
 - To the whole-stream `decode`, a valid first byte of a two-byte header, alone, is cut short, and a second byte that gives no valid widths is a wrong header at byte 1.
-- An output of exactly the data's size is enough to reach `:finished`.
-- Once a stream has finished or failed, further calls say so again and consume nothing, until a reset.

@@ -6,23 +6,25 @@ set -e
 # fail for them. Run this from the package's folder after changing a proof. It takes a few minutes.
 . test/support/new_importer.sh
 
-use_example() {
-  awk -v wanted="$1" '/^```/ { inside = /stet/ && ++count == wanted; next } inside' \
-    "$package/README.md" > src/main.stet
+# Prints one of README.md's blocks, given its language and its number among those.
+block() {
+  awk -v fence='```'"$1" -v wanted="$2" \
+    '/^```/ { inside = $0 == fence && ++count == wanted; next } inside' "$package/README.md"
 }
 
-use_example 1
-stet run | grep 'became 15000'
-stet prove
-use_example 2
-test "$(stet run)" = "1106 bytes, and not 7714
-The last entry is 65535"
-stet prove
-use_example 3
-test "$(stet run)" = "A table of 15000 bytes ends at 115
-A table of 16384 bytes ends at 263"
-stet prove
-use_example 4
-test "$(stet run)" = "1141 bytes, and the decoder asks for 74"
-stet prove
+# Saves an example as this file, and checks that it prints what README.md shows.
+check_example() {
+  block stet "$1" > "$2"
+  expected=$(block text "$1")
+  test -n "$expected"
+  test "$(stet run "$2")" = "$expected"
+  stet needs "$2" --fix
+  stet prove "$2"
+}
+
+mkdir tools
+check_example 1 tools/pack.stet
+check_example 2 src/main.stet
+check_example 3 src/main.stet
+check_example 4 src/main.stet
 stet prove deps
