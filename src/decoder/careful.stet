@@ -47,7 +47,6 @@ fn Machine.run_tokens(edit self, input: [u8], edit output: [u8], edit at: Cursor
       if @match_left > 0 { return :needs_output }
     }
 
-    prove @is_partway(input, output, at)
     if @can_run_fast(input, output, at) { @run_fast(input, edit output, edit at) }
 
     spec (bit, count) = (@bit(@consumed(at)), @produced(at))

@@ -103,10 +103,7 @@ inline fn Machine.run(edit self, input: [u8], edit output: [u8], edit at: Cursor
   }
 
   proof if @is_past_header() { @starts_partway(input, output) }
-  if not @is_past_header() {
-    if not @read_header(input, edit at) { return :needs_input }
-    proof @starts_at_first_token(input, output, at)
-  }
+  if not @is_past_header() and not @read_header(input, edit at) { return :needs_input }
 
   // From here on, the stream means whatever the ordinary stream in it does.
   proof @means_ordinary_stream(input, at)
@@ -123,7 +120,6 @@ inline fn Machine.end_call(edit self, input: [u8], edit output: [u8], at: Cursor
   claim @all_produced().is_prefix_of((old self).whole(input).bytes)
 
   spec earlier = @history.produced
-  proof if @is_past_header() { @means_ordinary_stream(input, at) }
   @record(input, output, at)
   proof if @is_past_header() {
     meaning.start_gives_start_of_data(@history.produced, (old self).data(input), @differences())

@@ -143,12 +143,6 @@ proof fn Machine.means_ordinary_stream(self, input: [u8], at: Cursor) {
   claim whole.ending == ordinary.ending and whole.size == @ordinary_start() + ordinary.size
 }
 
-proof fn Machine.starts_at_first_token(self, input: [u8], output: [u8], at: Cursor) {
-  require @stage == :filling, @is_before_tokens(), @consumed(at) == 1, at.produced == 0
-  require @has_stage_for(@history.consumed + input, @history.consumed.size + at.consumed)
-  claim @is_partway(input, output, at)
-}
-
 proof fn Machine.starts_partway(self, input: [u8], output: [u8]) {
   require @is_between_calls(), @is_past_header()
   claim @is_partway(input, output, Cursor {}) and @history.produced.is_prefix_of(@data(input))
